@@ -1,0 +1,67 @@
+// What staff say about their office: its files, machines and views, and how its network fails.
+import ./units { Bytes, BytesPerSecond }
+
+// Positions in an Office's lists.
+pub type MachineId = distinct Int
+pub type ViewId = distinct Int
+
+// One exact version of one file. `number` is its position in an Office's `file_names`.
+pub data Asset { number: Size, size: Bytes }
+
+// `originals` are the files that staff put on the machine, which it never clears.
+pub data Machine { name: Text, disk_size: Bytes, link: BytesPerSecond, originals: List<Asset> }
+
+// All times are counted from the start of the run.
+pub data View {
+  name: Text,
+  needs: List<Asset>,
+  render_time: Duration,
+  waiting_limit: Duration,
+  submitted: Duration,
+}
+
+// A machine that's switched off loses the render that it was drawing. One that's unplugged from the
+// network carries on alone.
+pub type OutageKind = switched_off | unplugged
+
+// The machine never comes back if `until` is none.
+pub data Outage { machine: MachineId, kind: OutageKind, from: Duration, until: Duration? }
+
+pub type Percent = Int where 0 <= it <= 100
+
+// What the network does to each message.
+pub data Conditions {
+  loss: Percent = 0,
+  duplicates: Percent = 0,
+  min_delay: Duration = 1ms,
+  max_delay: Duration = 1ms,
+}
+
+pub data Office {
+  file_names: List<Text> = [],
+  machines: List<Machine> = [],
+  views: List<View> = [],
+  outages: List<Outage> = [],
+  conditions: Conditions = Conditions {},
+}
+
+pub fn Office.machine(self, id: MachineId) -> read Machine { @machines[Int(id)] }
+pub fn Office.view(self, id: ViewId) -> read View { @views[Int(id)] }
+pub fn Office.file_name(self, asset: Asset) -> Str { @file_names[asset.number] }
+
+pub fn Office.machine_ids(self) -> List<MachineId> {
+  List.filled_by(@machines.size, at => MachineId(at))
+}
+
+pub fn Office.view_ids(self) -> List<ViewId> { List.filled_by(@views.size, at => ViewId(at)) }
+
+// The moment at which the view's waiting limit passes.
+pub fn View.deadline(self) -> Duration { @submitted + @waiting_limit }
+
+pub fn total_size(assets: [Asset]) -> Int { assets.sum(asset => Int(asset.size)) }
+
+// Whether these files fit beside the machine's originals, once everything else is cleared.
+pub fn Machine.can_hold(self, needs: [Asset]) -> Bool {
+  total_size(@originals) + total_size(needs.filter(asset => not @originals.has(asset)))
+    <= @disk_size
+}
