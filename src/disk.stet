@@ -39,6 +39,7 @@ pub fn Disk.make_room(edit self, needs: [Asset], precious: [Asset]) -> List<Asse
     invariant space_for(kept.keys()) <= space_for(wanted[..at])
     invariant every done in wanted[..at] { kept.has(done) }
     invariant every key, bytes in kept { bytes == (@copies.get(key) else 0) }
+
     kept[asset] = @copies.get(asset) else 0
   }
 
@@ -50,6 +51,7 @@ pub fn Disk.make_room(edit self, needs: [Asset], precious: [Asset]) -> List<Asse
     invariant space_for(@machine.originals) + space_for(kept.keys()) + free <= @machine.disk_size
     invariant every needed in wanted { kept.has(needed) }
     invariant every key, bytes in kept { bytes == (@copies.get(key) else 0) }
+
     if asset.size <= free {
       kept[asset] = @copies.get(asset) else 0
       free -= asset.size

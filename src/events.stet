@@ -1,0 +1,22 @@
+// What the nodes say about what they do. The report is made from these, and no node reads them.
+import ./office { Asset, MachineId, ViewId }
+import ./protocol { Address, Envelope, Message }
+
+pub type Event =
+  | cleared(MachineId, Asset)
+  | received(MachineId, Receipt)
+  | started(MachineId, ViewId)
+  | drawn(MachineId, ViewId)
+  | dropped(MachineId, ViewId)
+
+// A piece of a file that a machine has stored, on behalf of a view.
+pub data Receipt { view: ViewId, asset: Asset, source: MachineId, bytes: Size, is_last: Bool }
+
+// Nodes use no clock and no network. They're told the time, and leave all that they do in here.
+pub data Outbox { envelopes: List<Envelope> = [], events: List<Event> = [] }
+
+pub fn Outbox.send(edit self, from: Address, to: Address, take message: Message) {
+  @envelopes.push(Envelope { from, to, message })
+}
+
+pub fn Outbox.record(edit self, take event: Event) { @events.push(event) }

@@ -1,0 +1,44 @@
+// The messages that the nodes exchange. Any of them may be lost, repeated or overtaken, so orders
+// and statuses are numbered, and each gives the sender's whole state and not a change to it.
+import ./office { Asset, MachineId, ViewId }
+import ./units { BytesPerSecond }
+
+// How often a workstation sends its status when nothing has changed.
+pub const heartbeat = 2s
+
+pub type Address = dispatcher | station(MachineId)
+
+// `precious` lists the copies to clear last, starting with the one that would be missed most.
+pub data Job { view: ViewId, needs: List<Asset>, render_time: Duration, precious: List<Asset> }
+
+// `speed` is that of the slower of the two machines' links.
+pub data Transfer { asset: Asset, source: MachineId, speed: BytesPerSecond }
+
+// All that the dispatcher wants one workstation to be doing.
+pub data Order { number: Int = 0, job: Job? = none, transfer: Transfer? = none }
+
+pub type Work =
+  | idle
+  | copying(ViewId)
+  | rendering(view: ViewId, started: Duration)
+  | finished(view: ViewId, started: Duration)
+
+pub fn Work.view(self) -> ViewId? {
+  match self {
+    :idle => none
+    :copying(view) | :rendering(view, _) | :finished(view, _) => view
+  }
+}
+
+// `copies` says how many bytes the workstation has of each file that isn't one of its originals.
+pub data Status { number: Int, order_number: Int, work: Work, copies: Map<Asset, Size> }
+
+pub data Piece { asset: Asset, offset: Size, length: Size }
+
+pub type Message =
+  | order(Order)    // from the dispatcher to a workstation
+  | status(Status)  // from a workstation to the dispatcher
+  | request(Piece)  // from a workstation to a peer that has the file
+  | piece(Piece)    // the peer's answer, which stands for the bytes themselves
+
+pub data Envelope { from: Address, to: Address, message: Message }
