@@ -27,6 +27,8 @@ pub type OutageKind = switched_off | unplugged
 // The machine never comes back if `until` is none.
 pub data Outage { machine: MachineId, kind: OutageKind, from: Duration, until: Duration? }
 
+pub fn Outage.is_over(self, now: Duration) -> Bool { @until is some(until) and until <= now }
+
 pub type Percent = Int where 0 <= it <= 100
 
 // What the network does to each message.
