@@ -1,0 +1,112 @@
+// What the dispatcher believes about each workstation, and the estimates that follow from it. The
+// beliefs come from statuses, so they may be out of date.
+import ./office { Asset, Machine, MachineId, Office, ViewId }
+import ./placement { Estimate, Offer }
+import ./protocol { Order, Status, Transfer }
+import ./units { BytesPerSecond }
+
+// `status` is the newest one that has arrived, and `order` is what the machine should be doing.
+pub data Peer {
+  id: MachineId,
+  machine: Machine,
+  is_present: Bool = true,
+  status: Status = Status { number: 0, order_number: 0, work: :idle, copies: Map() },
+  order: Order = Order {},
+}
+
+pub fn Peer.view(self) -> ViewId? { @order.job?.view }
+pub fn Peer.is_idle(self) -> Bool { @is_present and @order.job is none }
+pub fn Peer.is_busy(self) -> Bool { @is_present and @order.job is not none }
+
+// How many bytes of this file it doesn't have yet.
+pub fn Peer.lacks(self, asset: Asset) -> Size {
+  if @machine.originals.has(asset) { 0 } else { asset.size - (@status.copies.get(asset) else 0) }
+}
+
+pub fn Peer.can_serve(self, asset: Asset) -> Bool { @is_present and @lacks(asset) == 0 }
+
+// The machine that can send a file fastest, and the share of its link that one more copy would get.
+pub data Supply { asset: Asset, source: MachineId, speed: BytesPerSecond }
+
+// Its offer to copy what it lacks of these files, one after another, once it's free.
+pub fn Peer.offer(self, supplies: [Supply], free_in: Estimate) -> Offer {
+  var bytes = 0, copy_time = 0s
+  for supply in supplies {
+    lacking = @lacks(supply.asset)
+    bytes += lacking
+    copy_time += units.transfer_time(lacking, min(supply.speed, @machine.link))
+  }
+
+  Offer { machine: @id, free_in, bytes, copy_time }
+}
+
+pub data Roster { peers: List<Peer> }
+
+pub fn Roster.new(plan: Office) -> Roster {
+  Roster { peers: plan.machine_ids().map(id => Peer { id, machine: plan.machine(id) }) }
+}
+
+pub fn Roster.peer(self, id: MachineId) -> edit Peer { @peers[Int(id)] }
+
+// The first of these files that no machine within reach has whole.
+pub fn Roster.first_unreachable(self, needs: [Asset]) -> Asset? {
+  needs.first_where(asset => not @peers.any(peer => peer.can_serve(asset)))
+}
+
+// The best source for each of these files, which all have to be within reach. If `receiver` is
+// copying something already, that doesn't count as competition.
+pub fn Roster.supplies(self, needs: [Asset], receiver: MachineId? = none) -> List<Supply> {
+  var uploads = List.filled(@peers.size, 0)
+  for peer in @peers {
+    if peer.is_present and peer.id != receiver and peer.order.transfer is some(transfer) {
+      uploads[Int(transfer.source)] += 1
+    }
+  }
+
+  needs.map(asset => {
+    var best: Supply? = none
+    for peer in @peers {
+      speed = peer.machine.link.ceil_div(uploads[Int(peer.id)] + 1)
+      if speed > (best?.speed else 0) and peer.can_serve(asset) {
+        best = Supply { asset, source: peer.id, speed }
+      }
+    }
+
+    best else panic("the caller checked that the file is within reach")
+  })
+}
+
+// The file that this machine should be copying now, if any, and from where.
+pub fn Roster.next_transfer(self, id: MachineId) -> Transfer? {
+  peer = @peer(id)
+  job = try peer.order.job
+  asset = try job.needs.first_where(needed => peer.lacks(needed) > 0)
+  source = @supplies([asset], id)[0].source
+  Transfer { asset, source, speed: min(peer.machine.link, @peer(source).machine.link) }
+}
+
+// How long this machine should take to finish its job, including any copying.
+pub fn Roster.free_in(self, id: MachineId, now: Duration) -> Estimate {
+  peer = @peer(id)
+  job = peer.order.job else return 0s
+  if peer.status.work is :rendering(view, started) and view == job.view {
+    return max(started + job.render_time - now, 0s)
+  }
+
+  peer.offer(@supplies(job.needs, id), 0s).copy_time + job.render_time
+}
+
+// The copies that this machine should clear last. One that nobody else can supply comes before one
+// that could be fetched again, and among each kind, one that an unfinished view wants comes first.
+pub fn Roster.precious(self, id: MachineId, is_wanted: fn(Asset) -> Bool) -> List<Asset> {
+  holder = @peer(id)
+  var ranked = List<(Bool, Bool, Asset)>()
+  for asset, _ in holder.status.copies {
+    is_replaceable =
+      holder.lacks(asset) > 0 or @peers.any(peer => peer.id != id and peer.can_serve(asset))
+    is_unwanted = not is_wanted(asset)
+    if not (is_replaceable and is_unwanted) { ranked.push((is_replaceable, is_unwanted, asset)) }
+  }
+
+  ranked.sorted_by(entry => (entry.0, entry.1)).map(entry => entry.2)
+}

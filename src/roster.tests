@@ -1,0 +1,63 @@
+import ./office_file
+import ./protocol { Job }
+
+const fast = MachineId(0)
+const slow = MachineId(1)
+const first = MachineId(2)
+const second = MachineId(3)
+const tower = Asset { number: 0, size: 1_000_000_000 }
+const wood = Asset { number: 1, size: 100_000_000 }
+
+fn roster() -> Roster {
+  Roster(office_file.parse("""
+    file tower@1 size=1GB
+    file wood@1 size=100MB
+    machine fast disk=9GB link=80Mbps has=tower@1
+    machine slow disk=9GB link=48Mbps has=tower@1,wood@1
+    machine first disk=9GB link=1Gbps
+    machine second disk=9GB link=8Mbps
+    """))
+}
+
+fn Roster.give_job(edit self, id: MachineId) {
+  @peer(id).order.job = Job { view: ViewId(0), needs: [tower, wood], render_time: 5m, precious: [] }
+  @peer(id).order.transfer = @next_transfer(id)
+}
+
+test "copies spread over the sources, and a machine doesn't compete with itself" {
+  var roster = roster()
+  roster.give_job(first)
+  roster.give_job(second)
+  expect roster.next_transfer(first) == Transfer { asset: tower, source: fast, speed: 10_000_000 }
+  expect roster.next_transfer(second) == Transfer { asset: tower, source: slow, speed: 1_000_000 }
+}
+
+test "an offer counts only the missing bytes, at the slower link's speed" {
+  var roster = roster()
+  roster.peer(second).status.copies = Map.of_pairs([(tower, 750_000_000), (wood, 100_000_000)])
+  expect roster.peer(second).offer(roster.supplies([tower, wood]), 1m)
+    == Offer { machine: second, free_in: 1m, bytes: 250_000_000, copy_time: 250s }
+}
+
+test "a machine is free after its copying and its render" {
+  var roster = roster()
+  roster.give_job(first)
+  expect roster.free_in(first, 0s) == 100s + 16667ms + 5m
+  roster.peer(first).status.work = :rendering(ViewId(0), 2m)
+  expect roster.free_in(first, 3m) == 4m and roster.free_in(first, 1h) == 0s
+}
+
+test "neither a missing machine nor a part of a file is a source" {
+  var roster = roster()
+  roster.peer(slow).is_present = false
+  roster.peer(first).status.copies[wood] = wood.size - 1
+  expect roster.first_unreachable([tower, wood]) == wood
+}
+
+test "the last copy of a file is more precious than a wanted one" {
+  var roster = roster()
+  roster.peer(first).status.copies = Map.of_pairs([(tower, tower.size), (wood, wood.size)])
+  expect roster.precious(first, asset => asset == tower) == [tower]
+  roster.peer(slow).is_present = false
+  expect roster.precious(first, asset => asset == tower) == [wood, tower]
+}
