@@ -1,13 +1,23 @@
 // What the nodes say about what they do. The report is made from these, and no node reads them.
 import ./office { Asset, MachineId, ViewId }
-import ./protocol { Address, Envelope, Message }
+import ./placement { Offer, Reason }
+import ./protocol { Address, Envelope, Message, Transfer }
 
 pub type Event =
+  // From the dispatcher
+  | placed(ViewId, Offer, Reason)
+  | waits(ViewId, busy: Offer, idle: Offer)
+  | blocked(ViewId, Asset)
+  | arranged(MachineId, Transfer)
+  | finished(ViewId, Render)
+  // From a workstation
   | cleared(MachineId, Asset)
   | received(MachineId, Receipt)
   | started(MachineId, ViewId)
   | drawn(MachineId, ViewId)
   | dropped(MachineId, ViewId)
+
+pub data Render { machine: MachineId, started: Duration, finished: Duration }
 
 // A piece of a file that a machine has stored, on behalf of a view.
 pub data Receipt { view: ViewId, asset: Asset, source: MachineId, bytes: Size, is_last: Bool }

@@ -33,6 +33,15 @@ pub fn Work.view(self) -> ViewId? {
 // `copies` says how many bytes the workstation has of each file that isn't one of its originals.
 pub data Status { number: Int, order_number: Int, work: Work, copies: Map<Asset, Size> }
 
+// Whether anything has changed, apart from the progress of a copy.
+pub fn Status.differs_from(self, earlier: Status) -> Bool {
+  @order_number != earlier.order_number
+    or @work != earlier.work
+    or @whole_copies() != earlier.whole_copies()
+}
+
+fn Status.whole_copies(self) -> Int { @copies.count((asset, bytes) => bytes == asset.size) }
+
 pub data Piece { asset: Asset, offset: Size, length: Size }
 
 pub type Message =

@@ -1,0 +1,230 @@
+// The rules that the dispatcher follows. Whenever it learns something, it reviews the queue, and
+// sends a new order to each workstation that should be doing something else.
+import ./events { Outbox, Render }
+import ./office { Asset, MachineId, Office, View, ViewId }
+import ./placement { Estimate, Offer, Reason }
+import ./protocol { Job, Status }
+import ./roster { Roster, Supply }
+
+// What a view was last said to be waiting for, so that it's said only once.
+type Holdup = machine(MachineId) | file(Asset)
+
+// When a busy machine should be free, and the files that it will have gained by then, counting the
+// views that chose to wait for it earlier in the same review.
+type Forecast { free_in: Estimate, gains: Set<Asset> }
+
+// `upcoming` has the views that aren't submitted yet, with the next one last. `open` has those that
+// are submitted and unfinished, oldest first, and `demand` counts how many of them need each file.
+pub type Dispatcher {
+  plan: Office,
+  pub readonly roster: Roster,
+  upcoming: List<ViewId>,
+  pub readonly open: List<ViewId> = [],
+  demand: Map<Asset, Int> = Map(),
+  holdups: Map<ViewId, Holdup> = Map(),
+  changed_orders: Set<MachineId> = Set(),
+  review_at: Duration? = 0s,
+}
+
+pub fn Dispatcher.new(plan: Office) -> Dispatcher {
+  upcoming = plan.view_ids().sorted_by(id => plan.view(id).submitted).reversed()
+  Dispatcher { plan, roster: Roster(plan), upcoming }
+}
+
+// When `wake` next has something to do.
+pub fn Dispatcher.alarm(self) -> Duration? { @review_at }
+
+pub fn Dispatcher.wake(edit self, now: Duration, edit out: Outbox) {
+  if @review_at is some(at) and now >= at { @review(now, edit out) }
+}
+
+pub fn Dispatcher.receive(
+  edit self,
+  now: Duration,
+  from: MachineId,
+  status: Status,
+  edit out: Outbox,
+) {
+  edit peer = @roster.peer(from)
+  if status.number <= peer.status.number { return }
+  is_news = status.differs_from(peer.status)
+  peer.status = status
+  order_number = peer.order.number
+
+  if is_news {
+    if status.work is :finished(view, started) { @finish(view, from, started, edit out) }
+    @review(now, edit out)
+  }
+
+  // The order may have been lost, so it's repeated until a status shows that it arrived.
+  if status.order_number < order_number and @roster.peer(from).order.number == order_number {
+    @send_order(from, edit out)
+  }
+}
+
+fn Dispatcher.send_order(self, to: MachineId, edit out: Outbox) {
+  out.send(:dispatcher, :station(to), :order(@roster.peer(to).order))
+}
+
+fn Dispatcher.set_job(edit self, id: MachineId, take job: Job?) {
+  edit order = @roster.peer(id).order
+  order.job = job
+  order.transfer = none
+  @changed_orders.add(id)
+}
+
+// The first report of a finished view counts, and frees every machine that was working on it.
+fn Dispatcher.finish(
+  edit self,
+  id: ViewId,
+  machine: MachineId,
+  started: Duration,
+  edit out: Outbox,
+) {
+  _ = @open.remove(@open.find(id) else return)
+  view = @plan.view(id)
+  out.record(:finished(id, Render { machine, started, finished: started + view.render_time }))
+  for asset in view.needs { @demand[asset] -= 1 }
+  for other in @plan.machine_ids() {
+    if @roster.peer(other).view() == id { @set_job(other, none) }
+  }
+}
+
+fn Dispatcher.review(edit self, now: Duration, edit out: Outbox) {
+  @admit(now)
+  for id in @plan.machine_ids() { @arrange_transfer(id, edit out) }
+  @place_waiting_views(now, edit out)
+
+  for id in replace(edit @changed_orders, Set()) {
+    @roster.peer(id).order.number += 1
+    @send_order(id, edit out)
+  }
+
+  var moments = @open.map(id => @plan.view(id).deadline()).filter(deadline => deadline > now)
+  if @upcoming.last() is some(next) { moments.push(@plan.view(next).submitted) }
+  @review_at = moments.min()
+}
+
+fn Dispatcher.admit(edit self, now: Duration) {
+  while @upcoming.last() is some(id) and @plan.view(id).submitted <= now {
+    @open.push(id)
+    for asset in @plan.view(id).needs { @demand.increment(asset) }
+    _ = @upcoming.pop()
+  }
+}
+
+fn Dispatcher.arrange_transfer(edit self, id: MachineId, edit out: Outbox) {
+  if not @roster.peer(id).is_busy() { return }
+  transfer = @roster.next_transfer(id)
+  if transfer == @roster.peer(id).order.transfer { return }
+  @roster.peer(id).order.transfer = transfer
+
+  // A workstation stops by itself when a file is whole, so only a new transfer needs an order.
+  if transfer is some(next) {
+    out.record(:arranged(id, next))
+    @changed_orders.add(id)
+  }
+}
+
+// Views that are past their limits choose first, starting with the longest overdue. Then come those
+// that need no copying, so that no other view takes the machine that they're suited to.
+fn Dispatcher.place_waiting_views(edit self, now: Duration, edit out: Outbox) {
+  var idle = @plan.machine_ids().filter(id => @roster.peer(id).is_idle())
+  if idle.is_empty() { return }
+
+  underway =
+    Set.of(@roster.peers.filter_map(peer => if peer.is_present { peer.view() } else { none }))
+  queue = @open.filter(id => not underway.has(id)).sorted_by(id => {
+    view = @plan.view(id)
+    if view.deadline() <= now { return (0, view.deadline()) }
+    is_at_home = idle.any(machine => view.needs.all(need => @roster.peer(machine).can_serve(need)))
+    (if is_at_home { 1 } else { 2 }, view.submitted)
+  })
+
+  var forecasts = Map<MachineId, Forecast>()
+  for id in queue {
+    taken = @consider(id, idle, now, edit forecasts, edit out) else continue
+    idle.retain(machine => machine != taken)
+    if idle.is_empty() { return }
+  }
+}
+
+// Returns the machine that the view was placed on, if it was.
+fn Dispatcher.consider(
+  edit self,
+  id: ViewId,
+  idle: [MachineId],
+  now: Duration,
+  edit forecasts: Map<MachineId, Forecast>,
+  edit out: Outbox,
+) -> MachineId? {
+  view = @plan.view(id)
+  candidates = idle.filter(machine => @plan.machine(machine).can_hold(view.needs))
+  if candidates.is_empty() { return none }
+  if @roster.first_unreachable(view.needs) is some(asset) {
+    if @note_holdup(id, :file(asset)) { out.record(:blocked(id, asset)) }
+    return none
+  }
+
+  supplies = @roster.supplies(view.needs)
+  idle_offers = candidates.map(machine => @roster.peer(machine).offer(supplies, 0s))
+  busy_offers = @busy_offers(view, supplies, now, edit forecasts)
+  match placement.choose(idle_offers, busy_offers, view.deadline() - now) {
+    :place(offer, reason) => {
+      @place(id, offer, reason, edit out)
+      offer.machine
+    }
+    :wait(awaited, passed_over) => {
+      edit forecast = forecasts[awaited.machine]
+      forecast.free_in = awaited.starts_in() + view.render_time
+      forecast.gains.extend(view.needs)
+      if @note_holdup(id, :machine(awaited.machine)) {
+        out.record(:waits(id, awaited, passed_over))
+      }
+
+      none
+    }
+    :no_idle_machine => panic("there's a candidate")
+  }
+}
+
+fn Dispatcher.busy_offers(
+  self,
+  view: View,
+  supplies: [Supply],
+  now: Duration,
+  edit forecasts: Map<MachineId, Forecast>,
+) -> List<Offer> {
+  var offers = List<Offer>()
+  for peer in @roster.peers {
+    job = peer.order.job else continue
+    if not peer.is_present or not peer.machine.can_hold(view.needs) { continue }
+    forecast = forecasts.get_or_insert_by(peer.id, () => Forecast {
+      free_in: @roster.free_in(peer.id, now),
+      gains: Set.of(job.needs),
+    })
+
+    offers.push(
+      peer.offer(supplies.filter(supply => not forecast.gains.has(supply.asset)), forecast.free_in)
+    )
+  }
+
+  offers
+}
+
+// Returns whether this differs from what the view was last waiting for.
+fn Dispatcher.note_holdup(edit self, id: ViewId, holdup: Holdup) -> Bool {
+  is_new = @holdups.get(id) != holdup
+  @holdups[id] = holdup
+  is_new
+}
+
+fn Dispatcher.place(edit self, id: ViewId, offer: Offer, reason: Reason, edit out: Outbox) {
+  view = @plan.view(id)
+  precious = @roster.precious(offer.machine, asset => (@demand.get(asset) else 0) > 0)
+  job = Job { view: id, needs: view.needs, render_time: view.render_time, precious }
+  out.record(:placed(id, offer, reason))
+  _ = @holdups.swap_remove(id)
+  @set_job(offer.machine, job)
+  @arrange_transfer(offer.machine, edit out)
+}
