@@ -19,7 +19,7 @@ pub type Dispatcher {
   plan: Office,
   pub readonly roster: Roster,
   upcoming: List<ViewId>,
-  pub readonly open: List<ViewId> = [],
+  open: List<ViewId> = [],
   demand: Map<Asset, Int> = Map(),
   holdups: Map<ViewId, Holdup> = Map(),
   changed_orders: Set<MachineId> = Set(),
@@ -30,6 +30,8 @@ pub fn Dispatcher.new(plan: Office) -> Dispatcher {
   upcoming = plan.view_ids().sorted_by(id => plan.view(id).submitted).reversed()
   Dispatcher { plan, roster: Roster(plan), upcoming }
 }
+
+pub fn Dispatcher.unfinished(self) -> List<ViewId> { @open + @upcoming }
 
 // When `wake` next has something to do.
 pub fn Dispatcher.alarm(self) -> Duration? { @review_at }

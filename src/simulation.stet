@@ -1,0 +1,139 @@
+// Runs the dispatcher and the workstations on the simulated network, one event at a time. The nodes
+// share a clock, and otherwise know of each other only by their messages.
+import ./dispatcher { Dispatcher }
+import ./events { Event, Outbox }
+import ./network { Network, Traffic }
+import ./office { Asset, Office, ViewId }
+import ./protocol { Address, Envelope }
+import ./workstation { Workstation }
+
+// Why a view can never finish.
+pub type Obstacle = too_large | no_copy(Asset)
+
+// A view that's unfinished and has no obstacle ran out of time.
+pub data Ending { at: Duration, traffic: Traffic, obstacles: Map<ViewId, Obstacle> }
+
+type Happening = deliver(Envelope) | wake(Address)
+
+// `turn` keeps things that happen at the same time in the order that they were scheduled.
+type Entry { at: Duration, turn: Int, happening: Happening }
+
+fn is_earlier(a: Entry, b: Entry) -> Bool { (a.at, a.turn) < (b.at, b.turn) }
+
+// `alarms` has the one time at which each node is to be woken. Its other entries in the agenda are
+// out of date.
+type World {
+  plan: Office,
+  dispatcher: Dispatcher,
+  stations: List<Workstation>,
+  network: Network,
+  now: Duration = 0s,
+  agenda: Heap<Entry> = Heap(),
+  turns: Int = 0,
+  alarms: Map<Address, Duration> = Map(),
+  is_settled: Bool = false,
+}
+
+fn World.new(plan: Office, seed: Int) -> World {
+  round_trip = plan.conditions.max_delay * 2
+  var world = World {
+    plan,
+    dispatcher: Dispatcher(plan),
+    stations: plan.machine_ids().map(id => Workstation(id, plan.machine(id), round_trip)),
+    network: Network(plan, seed),
+  }
+
+  world.set_alarm(:dispatcher)
+  for id in plan.machine_ids() { world.set_alarm(:station(id)) }
+  world
+}
+
+fn World.schedule(edit self, at: Duration, take happening: Happening) {
+  @turns += 1
+  @agenda.push(Entry { at, turn: @turns, happening }, is_earlier)
+}
+
+fn World.set_alarm(edit self, node: Address) {
+  due = match node {
+    :dispatcher => @dispatcher.alarm() else return
+    :station(id) => @stations[Int(id)].alarm()
+  }
+
+  at = max(due, @now)
+  if @alarms.get(node) == at { return }
+  @alarms[node] = at
+  @schedule(at, :wake(node))
+}
+
+// Makes the next thing happen, and returns what the nodes recorded. Returns none if the run is
+// over.
+fn World.step(edit self, until: Duration) -> List<Event>? {
+  if @is_settled { return none }
+  entry = @agenda.pop(is_earlier) else return none
+  @now = min(entry.at, until)
+  if entry.at > until { return none }
+
+  var out = Outbox {}
+  match entry.happening {
+    :deliver(envelope) => @deliver(envelope, edit out)
+    :wake(node) => @wake(node, edit out)
+  }
+
+  for envelope in out.envelopes {
+    for at in @network.send(@now, envelope) { @schedule(at, :deliver(envelope)) }
+  }
+
+  if entry.happening is :wake(:dispatcher) or out.events.any(event => event is :finished(_, _)) {
+    @is_settled = @dispatcher.unfinished().all(id => @obstacle(id) is not none)
+  }
+
+  out.events
+}
+
+fn World.deliver(edit self, envelope: Envelope, edit out: Outbox) {
+  match envelope {
+    Envelope { from, to: :station(id), message } => {
+      @stations[Int(id)].receive(@now, from, message, edit out)
+    }
+    Envelope { from: :station(id), to: :dispatcher, message: :status(status) } => {
+      @dispatcher.receive(@now, id, status, edit out)
+    }
+    else => panic("the dispatcher is sent only statuses")
+  }
+
+  @set_alarm(envelope.to)
+}
+
+fn World.wake(edit self, node: Address, edit out: Outbox) {
+  if @alarms.get(node) != @now { return }
+  _ = @alarms.swap_remove(node)
+  match node {
+    :dispatcher => @dispatcher.wake(@now, edit out)
+    :station(id) => @stations[Int(id)].wake(@now, edit out)
+  }
+
+  @set_alarm(node)
+}
+
+// This sees every disk, as no node can. It only decides when to end the run, and what to report.
+fn World.obstacle(self, id: ViewId) -> Obstacle? {
+  needs = @plan.view(id).needs
+  if not @plan.machines.any(machine => machine.can_hold(needs)) { return :too_large }
+  :no_copy(try needs.first_where(asset => not @stations.any(station => station.disk.has(asset))))
+}
+
+fn World.ending(self) -> Ending {
+  var obstacles = Map<ViewId, Obstacle>()
+  for id in @dispatcher.unfinished() { obstacles[id] = @obstacle(id) else continue }
+  Ending { at: @now, traffic: @network.traffic, obstacles }
+}
+
+// Runs until no view is left that could finish, or until the time `until`.
+pub fn run(plan: Office, seed: Int, until: Duration, observe: fn(Duration, Event)) -> Ending {
+  var world = World(plan, seed)
+  while world.step(until) is some(recorded) {
+    for event in recorded { observe(world.now, event) }
+  }
+
+  world.ending()
+}
