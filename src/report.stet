@@ -1,0 +1,70 @@
+// Adds up a run's events, and writes the table and totals that end the report.
+import unicode
+import ./events { Event, Render }
+import ./office { Office, ViewId }
+import ./simulation { Ending, Obstacle }
+import ./units { format_clock, format_size }
+
+// `copied` counts the bytes stored for the view on any machine, even one that didn't finish it.
+type Row { render: Render? = none, copied: Int = 0 }
+
+pub type Report { rows: List<Row> }
+
+pub fn Report.new(plan: Office) -> Report { Report { rows: List.filled(plan.views.size, Row {}) } }
+
+pub fn Report.add(edit self, event: Event) {
+  if event is :finished(view, render) { @rows[Int(view)].render = render }
+  if event is :received(_, receipt) { @rows[Int(receipt.view)].copied += receipt.bytes }
+}
+
+pub fn Report.is_complete(self) -> Bool { @rows.all(row => row.render is not none) }
+
+pub fn Report.text(self, plan: Office, ending: Ending) -> Text {
+  var text = @view_table(plan) + "\n"
+  for id in plan.view_ids() {
+    if @rows[Int(id)].render is none {
+      why = explain(plan, ending.obstacles.get(id), ending.at)
+      text.add("{plan.view(id).name} didn't finish: {why}.\n")
+    }
+  }
+
+  finishes = @rows.filter_map(row => row.render?.finished)
+  text.add("Finished {finishes.size} of {@rows.size.with_noun("view", "views")}")
+  if finishes.max() is some(last) { text.add(" by {format_clock(last)}") }
+
+  copied = @rows.sum(row => row.copied)
+  traffic = ending.traffic
+  text.add(".\nCopied {copied.with_commas()} bytes ({format_size(copied)}), ")
+  text.add("and sent {format_size(traffic.file_bytes)} to do so.\n")
+  text.add(
+    "The network lost {traffic.lost.with_commas()} of {traffic.messages.with_commas()} messages."
+  )
+  text
+}
+
+fn Report.view_table(self, plan: Office) -> Text {
+  var cells: List<List<Text>> = [["View", "Machine", "Started", "Finished", "Bytes copied"]]
+  for at, row in @rows {
+    outcome: List<Text> = if row.render is some(render) {
+      [
+        plan.machine(render.machine).name,
+        format_clock(render.started),
+        format_clock(render.finished),
+      ]
+    } else {
+      ["-", "-", "-"]
+    }
+
+    cells.push([plan.view(ViewId(at)).name] + outcome + [row.copied.with_commas()])
+  }
+
+  unicode.format_table(cells, [:left, :left, :right, :right, :right])
+}
+
+fn explain(plan: Office, obstacle: Obstacle?, ended: Duration) -> Text {
+  cause = obstacle else return "the run was stopped at {format_clock(ended)}"
+  match cause {
+    :too_large => "no machine has room for its files"
+    :no_copy(asset) => "no machine has {plan.file_name(asset)}"
+  }
+}

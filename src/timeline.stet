@@ -1,0 +1,62 @@
+// Puts each event into words.
+import ./events { Event }
+import ./office { Office }
+import ./placement { Offer, Reason }
+import ./units { format_clock, format_size, format_time }
+
+// The dispatcher's decisions, which every report shows.
+pub fn describe_decision(plan: Office, event: Event) -> Text? {
+  match event {
+    :placed(view, offer, reason) => {
+      "{plan.view(view).name} goes to {plan.machine(offer.machine).name}: "
+        + explain(plan, offer, reason)
+    }
+    :waits(view, busy, idle) => {
+      "{plan.view(view).name} waits for {plan.machine(busy.machine).name}: it should start there "
+        + "in {format_time(busy.starts_in())}, while copying {format_size(idle.bytes)} to "
+        + "{plan.machine(idle.machine).name} would take {format_time(idle.copy_time)}"
+    }
+    :blocked(view, asset) => {
+      "{plan.view(view).name} waits for {plan.file_name(asset)}: no machine within reach has it"
+    }
+    :finished(view, render) => {
+      "{plan.view(view).name} is done: {plan.machine(render.machine).name} finished it at "
+        + format_clock(render.finished)
+    }
+    else => none
+  }
+}
+
+fn explain(plan: Office, offer: Offer, reason: Reason) -> Text {
+  copying = "copying {format_size(offer.bytes)} ({format_time(offer.copy_time)})"
+  match reason {
+    :has_files => "its files are already there"
+    :limit_passed => "its waiting limit has passed, so it accepts {copying}"
+    :nothing_to_wait_for => "{copying}, as there's no busy machine to wait for"
+    :quicker_than(rival) => "{copying} is no slower than {describe_wait(plan, rival)}"
+    :would_outlast_limit(rival) =>
+      "{copying}, as {describe_wait(plan, rival)} would outlast its limit"
+  }
+}
+
+fn describe_wait(plan: Office, busy: Offer) -> Text {
+  "waiting for {plan.machine(busy.machine).name} ({format_time(busy.starts_in())})"
+}
+
+// The steps that carry the decisions out, which are shown on request.
+pub fn describe_detail(plan: Office, event: Event) -> Text? {
+  (machine, action) = match event {
+    :arranged(id, transfer) => {
+      source = plan.machine(transfer.source)
+      (id, "is told to copy {plan.file_name(transfer.asset)} from {source.name}")
+    }
+    :cleared(id, asset) => (id, "clears {plan.file_name(asset)}")
+    :received(id, receipt) if receipt.is_last => (id, "has all of {plan.file_name(receipt.asset)}")
+    :started(id, view) => (id, "starts {plan.view(view).name}")
+    :drawn(id, view) => (id, "finishes {plan.view(view).name}")
+    :dropped(id, view) => (id, "drops {plan.view(view).name}")
+    else => return none
+  }
+
+  "  {plan.machine(machine).name} {action}"
+}
