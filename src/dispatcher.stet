@@ -1,10 +1,13 @@
 // The rules that the dispatcher follows. Whenever it learns something, it reviews the queue, and
 // sends a new order to each workstation that should be doing something else.
-import ./events { Outbox, Render }
+import ./events { Outbox, Render, Withdrawal }
 import ./office { Asset, MachineId, Office, View, ViewId }
 import ./placement { Estimate, Offer, Reason }
 import ./protocol { Job, Status }
 import ./roster { Roster, Supply }
+
+// How many heartbeats a machine may miss before it's taken to have disappeared.
+const missed_heartbeats = 10
 
 // What a view was last said to be waiting for, so that it's said only once.
 type Holdup = machine(MachineId) | file(Asset)
@@ -24,6 +27,7 @@ pub type Dispatcher {
   holdups: Map<ViewId, Holdup> = Map(),
   changed_orders: Set<MachineId> = Set(),
   review_at: Duration? = 0s,
+  roll_call_at: Duration = 0s,
 }
 
 pub fn Dispatcher.new(plan: Office) -> Dispatcher {
@@ -34,10 +38,33 @@ pub fn Dispatcher.new(plan: Office) -> Dispatcher {
 pub fn Dispatcher.unfinished(self) -> List<ViewId> { @open + @upcoming }
 
 // When `wake` next has something to do.
-pub fn Dispatcher.alarm(self) -> Duration? { @review_at }
+pub fn Dispatcher.alarm(self) -> Duration { min(@review_at else @roll_call_at, @roll_call_at) }
 
 pub fn Dispatcher.wake(edit self, now: Duration, edit out: Outbox) {
-  if @review_at is some(at) and now >= at { @review(now, edit out) }
+  is_anyone_lost = now >= @roll_call_at and @call_roll(now, edit out)
+  if is_anyone_lost or (@review_at is some(at) and now >= at) { @review(now, edit out) }
+}
+
+// Gives up on machines that have been silent too long, and returns whether there were any. Their
+// views go back in the queue, but their orders stand, since they may only be cut off.
+fn Dispatcher.call_roll(edit self, now: Duration, edit out: Outbox) -> Bool {
+  patience = protocol.heartbeat * missed_heartbeats + @plan.conditions.max_delay
+  var is_anyone_lost = false
+  @roll_call_at = now + patience
+  for edit peer in @roster.peers {
+    if not peer.is_present { continue }
+    if now < peer.heard_at + patience {
+      @roll_call_at = min(@roll_call_at, peer.heard_at + patience)
+      continue
+    }
+
+    peer.is_present = false
+    is_anyone_lost = true
+    out.record(:went_silent(peer.id))
+    if peer.view() is some(view) { out.record(:withdrawn(view, peer.id, :silence)) }
+  }
+
+  is_anyone_lost
 }
 
 pub fn Dispatcher.receive(
@@ -49,12 +76,19 @@ pub fn Dispatcher.receive(
 ) {
   edit peer = @roster.peer(from)
   if status.number <= peer.status.number { return }
-  is_news = status.differs_from(peer.status)
+  is_news = not peer.is_present or status.differs_from(peer.status)
+  if not peer.is_present { out.record(:came_back(from)) }
+  peer.is_present = true
+  peer.heard_at = now
   peer.status = status
   order_number = peer.order.number
 
   if is_news {
     if status.work is :finished(view, started) { @finish(view, from, started, edit out) }
+    if status.work is :idle and status.order_number == order_number {
+      @withdraw(from, :restart, edit out)
+    }
+
     @review(now, edit out)
   }
 
@@ -73,6 +107,13 @@ fn Dispatcher.set_job(edit self, id: MachineId, take job: Job?) {
   order.job = job
   order.transfer = none
   @changed_orders.add(id)
+}
+
+// Takes away the machine's view, if it has one.
+fn Dispatcher.withdraw(edit self, id: MachineId, why: Withdrawal, edit out: Outbox) {
+  view = @roster.peer(id).view() else return
+  out.record(:withdrawn(view, id, why))
+  @set_job(id, none)
 }
 
 // The first report of a finished view counts, and frees every machine that was working on it.
@@ -94,6 +135,8 @@ fn Dispatcher.finish(
 
 fn Dispatcher.review(edit self, now: Duration, edit out: Outbox) {
   @admit(now)
+  @withdraw_stalled_views(edit out)
+  @withdraw_second_attempts(now, edit out)
   for id in @plan.machine_ids() { @arrange_transfer(id, edit out) }
   @place_waiting_views(now, edit out)
 
@@ -112,6 +155,37 @@ fn Dispatcher.admit(edit self, now: Duration) {
     @open.push(id)
     for asset in @plan.view(id).needs { @demand.increment(asset) }
     _ = @upcoming.pop()
+  }
+}
+
+// A machine that can't get its view's files is freed for other views.
+fn Dispatcher.withdraw_stalled_views(edit self, edit out: Outbox) {
+  for id in @plan.machine_ids() {
+    peer = @roster.peer(id)
+    if not peer.is_present { continue }
+    job = peer.order.job else continue
+    lacking = job.needs.filter(asset => peer.lacks(asset) > 0)
+    asset = @roster.first_unreachable(lacking) else continue
+    @withdraw(id, :no_source(asset), edit out)
+  }
+}
+
+// A machine may come back still working on a view that has since gone to another. Whichever of the
+// two should finish first keeps it.
+fn Dispatcher.withdraw_second_attempts(edit self, now: Duration, edit out: Outbox) {
+  var leaders = Map<ViewId, MachineId>()
+  for id in @plan.machine_ids() {
+    if not @roster.peer(id).is_present { continue }
+    view = @roster.peer(id).view() else continue
+    rival = leaders.get(view) else {
+      leaders[view] = id
+      continue
+    }
+
+    is_ahead = @roster.free_in(id, now) < @roster.free_in(rival, now)
+    (winner, loser) = if is_ahead { (id, rival) } else { (rival, id) }
+    leaders[view] = winner
+    @withdraw(loser, :overtaken_by(winner), edit out)
   }
 }
 

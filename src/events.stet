@@ -1,5 +1,5 @@
 // What the nodes say about what they do. The report is made from these, and no node reads them.
-import ./office { Asset, MachineId, ViewId }
+import ./office { Asset, MachineId, Outage, ViewId }
 import ./placement { Offer, Reason }
 import ./protocol { Address, Envelope, Message, Transfer }
 
@@ -10,12 +10,21 @@ pub type Event =
   | blocked(ViewId, Asset)
   | arranged(MachineId, Transfer)
   | finished(ViewId, Render)
+  | went_silent(MachineId)
+  | came_back(MachineId)
+  | withdrawn(ViewId, MachineId, Withdrawal)
   // From a workstation
   | cleared(MachineId, Asset)
   | received(MachineId, Receipt)
   | started(MachineId, ViewId)
   | drawn(MachineId, ViewId)
   | dropped(MachineId, ViewId)
+  // From the simulation
+  | outage_began(Outage)
+  | outage_ended(Outage)
+
+// Why a view was taken off a machine.
+pub type Withdrawal = silence | restart | no_source(Asset) | overtaken_by(MachineId)
 
 pub data Render { machine: MachineId, started: Duration, finished: Duration }
 

@@ -65,7 +65,7 @@ test "each unfinished view is explained, and makes the exit code 1" with scenari
     expect result.stdout.contains("0:00:00  d waits for tower@2: no machine within reach has it\n")
     expect result.stdout.contains("""
       c didn't finish: the run was stopped at 0:02:30.
-      d didn't finish: no machine has tower@2.
+      d didn't finish: no remaining machine has tower@2.
       e didn't finish: no machine has room for its files.
       Finished 2 of 5 views by 0:02:00.
       """)

@@ -22,7 +22,10 @@ pub data View {
 
 // A machine that's switched off loses the render that it was drawing. One that's unplugged from the
 // network carries on alone.
-pub type OutageKind = switched_off | unplugged
+pub table OutageKind | beginning: Str | ending: Str {
+  switched_off       | "switched off" | "switched on"
+  unplugged          | "unplugged"    | "plugged in"
+}
 
 // The machine never comes back if `until` is none.
 pub data Outage { machine: MachineId, kind: OutageKind, from: Duration, until: Duration? }

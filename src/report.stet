@@ -65,6 +65,7 @@ fn explain(plan: Office, obstacle: Obstacle?, ended: Duration) -> Text {
   cause = obstacle else return "the run was stopped at {format_clock(ended)}"
   match cause {
     :too_large => "no machine has room for its files"
-    :no_copy(asset) => "no machine has {plan.file_name(asset)}"
+    :no_machine_left => "every machine with room for its files is gone"
+    :no_copy(asset) => "no remaining machine has {plan.file_name(asset)}"
   }
 }

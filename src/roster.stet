@@ -10,6 +10,7 @@ pub data Peer {
   id: MachineId,
   machine: Machine,
   is_present: Bool = true,
+  heard_at: Duration = 0s,
   status: Status = Status { number: 0, order_number: 0, work: :idle, copies: Map() },
   order: Order = Order {},
 }

@@ -3,17 +3,17 @@
 import ./dispatcher { Dispatcher }
 import ./events { Event, Outbox }
 import ./network { Network, Traffic }
-import ./office { Asset, Office, ViewId }
+import ./office { Asset, MachineId, Office, Outage, ViewId }
 import ./protocol { Address, Envelope }
 import ./workstation { Workstation }
 
 // Why a view can never finish.
-pub type Obstacle = too_large | no_copy(Asset)
+pub type Obstacle = too_large | no_machine_left | no_copy(Asset)
 
 // A view that's unfinished and has no obstacle ran out of time.
 pub data Ending { at: Duration, traffic: Traffic, obstacles: Map<ViewId, Obstacle> }
 
-type Happening = deliver(Envelope) | wake(Address)
+type Happening = deliver(Envelope) | wake(Address) | begin(Outage) | end(Outage)
 
 // `turn` keeps things that happen at the same time in the order that they were scheduled.
 type Entry { at: Duration, turn: Int, happening: Happening }
@@ -31,6 +31,8 @@ type World {
   agenda: Heap<Entry> = Heap(),
   turns: Int = 0,
   alarms: Map<Address, Duration> = Map(),
+  switched_off: Set<MachineId> = Set(),
+  gone_for_good: Set<MachineId> = Set(),
   is_settled: Bool = false,
 }
 
@@ -41,6 +43,11 @@ fn World.new(plan: Office, seed: Int) -> World {
     dispatcher: Dispatcher(plan),
     stations: plan.machine_ids().map(id => Workstation(id, plan.machine(id), round_trip)),
     network: Network(plan, seed),
+  }
+
+  for outage in plan.outages {
+    world.schedule(outage.from, :begin(outage))
+    if outage.until is some(until) { world.schedule(until, :end(outage)) }
   }
 
   world.set_alarm(:dispatcher)
@@ -55,8 +62,8 @@ fn World.schedule(edit self, at: Duration, take happening: Happening) {
 
 fn World.set_alarm(edit self, node: Address) {
   due = match node {
-    :dispatcher => @dispatcher.alarm() else return
-    :station(id) => @stations[Int(id)].alarm()
+    :dispatcher => @dispatcher.alarm()
+    :station(id) => if @switched_off.has(id) { return } else { @stations[Int(id)].alarm() }
   }
 
   at = max(due, @now)
@@ -69,7 +76,7 @@ fn World.set_alarm(edit self, node: Address) {
 // over.
 fn World.step(edit self, until: Duration) -> List<Event>? {
   if @is_settled { return none }
-  entry = @agenda.pop(is_earlier) else return none
+  entry = @agenda.pop(is_earlier) else panic("the dispatcher always has an alarm")
   @now = min(entry.at, until)
   if entry.at > until { return none }
 
@@ -77,6 +84,8 @@ fn World.step(edit self, until: Duration) -> List<Event>? {
   match entry.happening {
     :deliver(envelope) => @deliver(envelope, edit out)
     :wake(node) => @wake(node, edit out)
+    :begin(outage) => @begin_outage(outage, edit out)
+    :end(outage) => @end_outage(outage, edit out)
   }
 
   for envelope in out.envelopes {
@@ -115,11 +124,42 @@ fn World.wake(edit self, node: Address, edit out: Outbox) {
   @set_alarm(node)
 }
 
+// The network knows the outages too, and carries nothing to or from the machine meanwhile.
+fn World.begin_outage(edit self, outage: Outage, edit out: Outbox) {
+  out.record(:outage_began(outage))
+  if outage.until is none { @gone_for_good.add(outage.machine) }
+  if outage.kind is :switched_off {
+    @switched_off.add(outage.machine)
+    @stations[Int(outage.machine)].lose_power(edit out)
+    _ = @alarms.swap_remove(:station(outage.machine))
+  }
+}
+
+fn World.end_outage(edit self, outage: Outage, edit out: Outbox) {
+  is_prolonged = @plan.outages.any(other => {
+    other.machine == outage.machine
+      and other.kind == outage.kind
+      and other.from <= @now
+      and not other.is_over(@now)
+  })
+
+  if is_prolonged { return }
+  out.record(:outage_ended(outage))
+  if outage.kind is :switched_off {
+    _ = @switched_off.swap_remove(outage.machine)
+    @set_alarm(:station(outage.machine))
+  }
+}
+
 // This sees every disk, as no node can. It only decides when to end the run, and what to report.
 fn World.obstacle(self, id: ViewId) -> Obstacle? {
   needs = @plan.view(id).needs
   if not @plan.machines.any(machine => machine.can_hold(needs)) { return :too_large }
-  :no_copy(try needs.first_where(asset => not @stations.any(station => station.disk.has(asset))))
+  left = @plan.machine_ids().filter(machine => not @gone_for_good.has(machine))
+  if not left.any(machine => @plan.machine(machine).can_hold(needs)) { return :no_machine_left }
+  :no_copy(
+    try needs.first_where(asset => not left.any(machine => @stations[Int(machine)].disk.has(asset)))
+  )
 }
 
 fn World.ending(self) -> Ending {

@@ -1,4 +1,6 @@
+import ./events { Withdrawal }
 import ./office_file
+import ./protocol { Transfer }
 
 // Copying the tower takes 100s, and a few more for the messages.
 const two_machines = """
@@ -83,4 +85,93 @@ test "views that can never run don't hold up the rest" {
 test "a run stops at its time limit" {
   result = run_office([two_machines, "view a needs=tower@1 takes=25h limit=0s"])
   expect result.finishes == [] and result.ending.at == 24h and result.ending.obstacles.is_empty()
+}
+
+// `store` is a second source of the tower.
+const three_machines = """
+  {two_machines}
+  machine store disk=9GB link=80Mbps has=tower@1
+  """
+
+fn Run.withdrawals(self) -> List<Withdrawal> {
+  @events.filter_map(event => if event is :withdrawn(_, _, why) { why } else { none })
+}
+
+test "a view moves when its machine disappears" {
+  outage = "{each("off", "unplug")} home at=1m"
+  result = run_office([three_machines, "view a needs=tower@1 takes=5m limit=1h", outage])
+  expect result.finishes == ["a store 378"] and result.withdrawals() == [:silence]
+}
+
+test "a restart that's too quick to be missed is still noticed" {
+  result =
+    run_office([two_machines, "view a needs=tower@1 takes=5m limit=1h", "off home at=1m for=5s"])
+  expect result.finishes == ["a home 365"] and result.withdrawals() == [:restart]
+}
+
+test "a machine stays off until the last of its overlapping outages ends" {
+  result = run_office([
+    two_machines,
+    "view a needs=tower@1 takes=5m limit=1h",
+    "off home at=1m for=2m",
+    "off home at=2m for=2m",
+  ])
+
+  expect result.finishes == ["a home 540"]
+}
+
+test "a machine that was only cut off keeps its head start" {
+  result = run_office([
+    three_machines,
+    "view a needs=tower@1 takes=5m limit=1h",
+    "unplug home at=1m for=2m",
+  ])
+  expect result.finishes == ["a home 300"]
+  expect result.withdrawals() == [:silence, :overtaken_by(MachineId(0))]
+  expect result.events.has(:dropped(MachineId(2), ViewId(0)))
+}
+
+test "an image that was finished while cut off counts once the machine is back" {
+  result =
+    run_office([two_machines, "view a needs=tower@1 takes=5m limit=1h", "unplug home at=1m for=1h"])
+  expect result.finishes == ["a home 300"] and result.ending.at > 61m
+}
+
+test "a copy carries on from another source when its own disappears" {
+  result = run_office([
+    three_machines,
+    "view a needs=tower@1 takes=1h limit=0s",
+    "view b needs=tower@1 takes=1h limit=0s",
+    "view c needs=tower@1 takes=1m limit=0s",
+    "unplug home at=50s for=10m",
+  ])
+
+  expect result.finishes[0] == "c spare 179" and result.withdrawals()[0] == :silence
+  expect result.events.has(:arranged(MachineId(1), Transfer {
+    asset: Asset { number: 0, size: 1_000_000_000 },
+    source: MachineId(2),
+    speed: 10_000_000,
+  }))
+}
+
+test "a copy with no source frees its machine, and resumes later" {
+  result = run_office([
+    two_machines,
+    "view a needs=tower@1 takes=1h limit=0s",
+    "view b needs=tower@1 takes=1m limit=0s",
+    "view c needs= takes=1m limit=1h",
+    "unplug home at=50s for=10m",
+  ])
+
+  expect result.finishes == ["c spare 128", "b spare 761", "a home 3600"]
+  expect result.copied() == 1_000_000_000
+}
+
+test "the run ends when what a view needs is gone for good" {
+  view = "view a needs=tower@1 takes=5m limit=1h"
+  expect run_office([two_machines, view, "off home at=1m"]).ending.obstacles.values()
+    == [:no_copy(Asset { number: 0, size: 1_000_000_000 })]
+  expect run_office([two_machines, view, "off home at=1m", "off spare at=1m"]).ending.obstacles
+      .values()
+    == [:no_machine_left]
 }

@@ -1,10 +1,10 @@
 // Puts each event into words.
-import ./events { Event }
+import ./events { Event, Withdrawal }
 import ./office { Office }
 import ./placement { Offer, Reason }
 import ./units { format_clock, format_size, format_time }
 
-// The dispatcher's decisions, which every report shows.
+// The dispatcher's decisions and the outages behind them, which every report shows.
 pub fn describe_decision(plan: Office, event: Event) -> Text? {
   match event {
     :placed(view, offer, reason) => {
@@ -23,7 +23,23 @@ pub fn describe_decision(plan: Office, event: Event) -> Text? {
       "{plan.view(view).name} is done: {plan.machine(render.machine).name} finished it at "
         + format_clock(render.finished)
     }
+    :went_silent(id) => "{plan.machine(id).name} has gone silent"
+    :came_back(id) => "{plan.machine(id).name} is heard from again"
+    :withdrawn(view, id, why) => {
+      "{plan.view(view).name} is taken off {plan.machine(id).name}: {explain_withdrawal(plan, why)}"
+    }
+    :outage_began(outage) => "({plan.machine(outage.machine).name} is {outage.kind.beginning})"
+    :outage_ended(outage) => "({plan.machine(outage.machine).name} is {outage.kind.ending})"
     else => none
+  }
+}
+
+fn explain_withdrawal(plan: Office, why: Withdrawal) -> Text {
+  match why {
+    :silence => "the machine may be gone"
+    :restart => "the machine restarted and lost its work"
+    :no_source(asset) => "no machine within reach has {plan.file_name(asset)}"
+    :overtaken_by(id) => "{plan.machine(id).name} is working on it too, and should finish first"
   }
 }
 
