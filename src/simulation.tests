@@ -1,3 +1,4 @@
+import ./audit
 import ./events { Withdrawal }
 import ./office_file
 import ./protocol { Transfer }
@@ -174,4 +175,41 @@ test "the run ends when what a view needs is gone for good" {
   expect run_office([two_machines, view, "off home at=1m", "off spare at=1m"]).ending.obstacles
       .values()
     == [:no_machine_left]
+}
+
+// Every node acts at once here, so this is where their rules are checked against each other.
+fn audit_run(seed: Int, is_reliable: Bool) {
+  plan = office_file.parse(audit.random_office(seed, is_reliable))
+  var world = World(plan, seed), auditor = audit.Auditor(plan)
+  while world.step(24h) is some(recorded) {
+    for event in recorded { auditor.observe(world.now, event) }
+    auditor.check_limits(world.now, asset => {
+      if is_reliable {
+        return plan.machines.any(machine => machine.originals.has(asset))
+      }
+
+      world.dispatcher.roster.peers.any(peer => peer.can_serve(asset))
+    })
+  }
+
+  expect world.is_settled
+  auditor.check_ending()
+}
+
+test "every rule holds in a random office" (seed: u32) { audit_run(seed, true) }
+
+test "every rule holds while messages are lost and machines disappear" (seed: u32) {
+  audit_run(seed, false)
+}
+
+// Few offices have a view that reaches its limit while it waits for a late machine.
+test "every rule holds in enough offices to meet the rare cases" {
+  set_time_limit(120s)
+  for seed in 0..1500 { audit_run(seed, false) }
+}
+
+test "a seed always gives the same run" {
+  text = audit.random_office(7, false)
+  expect run_office([text], 1) == run_office([text], 1)
+  expect run_office([text], 1) != run_office([text], 2)
 }

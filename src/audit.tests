@@ -1,0 +1,180 @@
+// Checks a run against the rules in NOTES.md. The auditor keeps its own picture of every machine,
+// from the events alone, and calls none of the nodes' code.
+import random
+import ./events { Event }
+import ./office { Asset, MachineId, Office, ViewId }
+
+// Writes the file for a small, crowded office: its disks are tight, and its files have two
+// versions.
+pub fn random_office(seed: Int, is_reliable: Bool) -> Text {
+  var rng = random.new(seed), text = "", files = List<(Text, Int)>()
+  for number in 0..rng.between(1, 8) {
+    (name, size) = ("f{number / 2}@{number % 2}", rng.between(1, 40))
+    text.add("file {name} size={size}MB\n")
+    files.push((name, size))
+  }
+
+  machines = rng.between(1, 5)
+  homes = files.map(_ => rng.below(machines))
+  for number in 0..machines {
+    var originals = List<Text>(), disk = rng.between(1, 100)
+    for at, (name, size) in files {
+      if rng.chance(if homes[at] == number { 0.95 } else { 0.1 }) {
+        originals.push(name)
+        disk += size
+      }
+    }
+
+    text.add(
+      "machine m{number} disk={disk}MB link={rng.between(4, 80)}Mbps has={originals.join(",")}\n"
+    )
+  }
+
+  for number in 0..rng.between(1, 12) {
+    needs = rng.sample(files, min(rng.between(1, 3), files.size)).map(file => file.0).join(",")
+    times = "takes={rng.below(10) * 10}s limit={rng.below(10) * 10}s at={rng.below(4) * 30}s"
+    text.add("view v{number} needs={needs} {times}\n")
+  }
+
+  if is_reliable { return text }
+  text.add(
+    "network loss={rng.below(70)}% duplicates={rng.below(50)}% delay=1ms..{1 << rng.below(14)}ms\n"
+  )
+  for _ in 0..rng.below(6) {
+    kind = if rng.chance(0.5) { "off" } else { "unplug" }
+    length: Text = if rng.chance(0.85) { "for={1 << rng.below(9)}s" } else { "" }
+    text.add("{kind} m{rng.below(machines)} at={rng.below(240)}s {length}\n")
+  }
+
+  text
+}
+
+// `held` is how many bytes of each file are on the disk, and `job` is the view that it was given.
+type Seen {
+  held: Map<Asset, Int>,
+  job: ViewId? = none,
+  running: (ViewId, Duration)? = none,
+  copied: Int = 0,
+  is_off: Bool = false,
+  is_silent: Bool = false,
+}
+
+pub type Auditor {
+  plan: Office,
+  machines: List<Seen>,
+  drawn: List<(ViewId, MachineId, Duration, Duration)> = [],
+  finished: Set<ViewId> = Set(),
+}
+
+pub fn Auditor.new(plan: Office) -> Auditor {
+  machines = plan.machines.map(machine => Seen {
+    held: Map.of(machine.originals, asset => (asset, Int(asset.size))),
+  })
+
+  Auditor { plan, machines }
+}
+
+fn Auditor.has(self, machine: Int, asset: Asset) -> Bool {
+  @machines[machine].held.get(asset) == asset.size
+}
+
+fn Auditor.fits(self, machine: Int, view: ViewId) -> Bool {
+  files = Set.of(@plan.machines[machine].originals + @plan.views[Int(view)].needs)
+  files.keys().sum(asset => Int(asset.size)) <= @plan.machines[machine].disk_size
+}
+
+// Whether these machines have the view's files between them.
+fn Auditor.can_supply(self, machines: [Int], view: ViewId) -> Bool {
+  @plan.views[Int(view)].needs.all(asset => machines.any(machine => @has(machine, asset)))
+}
+
+pub fn Auditor.observe(edit self, now: Duration, event: Event) {
+  match event {
+    :started(id, view) => {
+      expect @plan.views[Int(view)].needs.all(asset => @has(Int(id), asset))
+      expect now >= @plan.views[Int(view)].submitted
+      expect @machines[Int(id)].running is none and not @machines[Int(id)].is_off
+      @machines[Int(id)].running = (view, now)
+    }
+    :cleared(id, asset) => {
+      expect not @plan.machines[Int(id)].originals.has(asset)
+      if @machines[Int(id)].running is some((view, _)) {
+        expect not @plan.views[Int(view)].needs.has(asset)
+      }
+
+      _ = @machines[Int(id)].held.swap_remove(asset)
+    }
+    :received(id, receipt) => {
+      expect @plan.views[Int(receipt.view)].needs.has(receipt.asset)
+      machine = @plan.machines[Int(id)]
+      edit seen = @machines[Int(id)]
+      seen.held.get_or_insert(receipt.asset, 0) += receipt.bytes
+      seen.copied += receipt.bytes
+      expect seen.held[receipt.asset] <= receipt.asset.size
+      expect seen.held.values().sum() <= machine.disk_size
+      expect seen.copied * 1000 <= machine.link * now.ms()
+    }
+    :drawn(id, view) => {
+      some((running, started)) = @machines[Int(id)].running.take() else panic("nothing was running")
+      expect running == view and now - started == @plan.views[Int(view)].render_time
+      expect not @machines[Int(id)].is_off
+      @drawn.push((view, id, started, now))
+    }
+    :dropped(id, _) => @machines[Int(id)].running = none
+    :placed(view, offer, _) => {
+      expect @fits(Int(offer.machine), view) and not @finished.has(view)
+      expect @machines.all(seen => seen.is_silent or seen.job != view)
+      expect @machines[Int(offer.machine)].job is none
+        and not @machines[Int(offer.machine)].is_silent
+      @machines[Int(offer.machine)].job = view
+    }
+    :withdrawn(_, id, why) => if why is not :silence { @machines[Int(id)].job = none }
+    :finished(view, render) => {
+      expect @drawn.has((view, render.machine, render.started, render.finished))
+      expect not @finished.has(view)
+      @finished.add(view)
+      for edit seen in @machines {
+        if seen.job == view { seen.job = none }
+      }
+    }
+    :went_silent(id) => @machines[Int(id)].is_silent = true
+    :came_back(id) => @machines[Int(id)].is_silent = false
+    :outage_began(outage) => if outage.kind is :switched_off {
+      @machines[Int(outage.machine)].is_off = true
+    }
+    :outage_ended(outage) => if outage.kind is :switched_off {
+      @machines[Int(outage.machine)].is_off = false
+    }
+    :waits(_, _, _) | :blocked(_, _) | :arranged(_, _) => {}
+  }
+}
+
+// No view is past its limit while an idle machine could take it. The dispatcher can only act on
+// what it has heard, so `is_reachable` says which files it knows a source for.
+pub fn Auditor.check_limits(self, now: Duration, is_reachable: fn(Asset) -> Bool) {
+  for at, view in @plan.views {
+    id = ViewId(at)
+    if now <= view.submitted + view.waiting_limit or @finished.has(id) { continue }
+    if @machines.any(seen => seen.job == id and not seen.is_silent) { continue }
+    for machine, seen in @machines {
+      if seen.job is none and not seen.is_silent and @fits(machine, id) {
+        expect not view.needs.all(asset => is_reachable(asset))
+      }
+    }
+  }
+}
+
+// A view is unfinished only if the machines that are left have no room for it, or lack a file.
+pub fn Auditor.check_ending(self) {
+  left = List
+    .filled_by(@machines.size, at => at)
+    .filter(
+      at => not @plan.outages.any(outage => Int(outage.machine) == at and outage.until is none)
+    )
+  for at in 0..@plan.views.size {
+    id = ViewId(at)
+    if left.any(machine => @fits(machine, id)) and @can_supply(left, id) {
+      expect @finished.has(id)
+    }
+  }
+}
