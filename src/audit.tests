@@ -145,7 +145,7 @@ pub fn Auditor.observe(edit self, now: Duration, event: Event) {
     :outage_ended(outage) => if outage.kind is :switched_off {
       @machines[Int(outage.machine)].is_off = false
     }
-    :waits(_, _, _) | :blocked(_, _) | :arranged(_, _) => {}
+    :waits(_, _, _) | :blocked(_, _) | :held_back(_, _) | :arranged(_, _) => {}
   }
 }
 

@@ -10,20 +10,20 @@ import ./roster { Roster, Supply }
 const missed_heartbeats = 10
 
 // What a view was last said to be waiting for, so that it's said only once.
-type Holdup = machine(MachineId) | file(Asset)
+type Holdup = machine(MachineId) | file(Asset) | last_copy
 
 // When a busy machine should be free, and the files that it will have gained by then, counting the
 // views that chose to wait for it earlier in the same review.
 type Forecast { free_in: Estimate, gains: Set<Asset> }
 
 // `upcoming` has the views that aren't submitted yet, with the next one last. `open` has those that
-// are submitted and unfinished, oldest first, and `demand` counts how many of them need each file.
+// are submitted and unfinished, oldest first. `demand` counts how many of both need each file.
 pub type Dispatcher {
   plan: Office,
   pub readonly roster: Roster,
   upcoming: List<ViewId>,
   open: List<ViewId> = [],
-  demand: Map<Asset, Int> = Map(),
+  demand: Map<Asset, Int>,
   holdups: Map<ViewId, Holdup> = Map(),
   changed_orders: Set<MachineId> = Set(),
   review_at: Duration? = 0s,
@@ -32,7 +32,12 @@ pub type Dispatcher {
 
 pub fn Dispatcher.new(plan: Office) -> Dispatcher {
   upcoming = plan.view_ids().sorted_by(id => plan.view(id).submitted).reversed()
-  Dispatcher { plan, roster: Roster(plan), upcoming }
+  var demand = Map<Asset, Int>()
+  for view in plan.views {
+    for asset in view.needs { demand.increment(asset) }
+  }
+
+  Dispatcher { plan, roster: Roster(plan), upcoming, demand }
 }
 
 pub fn Dispatcher.unfinished(self) -> List<ViewId> { @open + @upcoming }
@@ -153,7 +158,6 @@ fn Dispatcher.review(edit self, now: Duration, edit out: Outbox) {
 fn Dispatcher.admit(edit self, now: Duration) {
   while @upcoming.last() is some(id) and @plan.view(id).submitted <= now {
     @open.push(id)
-    for asset in @plan.view(id).needs { @demand.increment(asset) }
     _ = @upcoming.pop()
   }
 }
@@ -235,10 +239,20 @@ fn Dispatcher.consider(
   edit out: Outbox,
 ) -> MachineId? {
   view = @plan.view(id)
-  candidates = idle.filter(machine => @plan.machine(machine).can_hold(view.needs))
+  var candidates = idle.filter(machine => @plan.machine(machine).can_hold(view.needs))
   if candidates.is_empty() { return none }
   if @roster.first_unreachable(view.needs) is some(asset) {
     if @note_holdup(id, :file(asset)) { out.record(:blocked(id, asset)) }
+    return none
+  }
+
+  // Clearing a file's last copy strands other views, so only an overdue view with no choice does
+  // it.
+  harmless = candidates.filter(machine => @keeps_last_copies(machine, view))
+  if not harmless.is_empty() {
+    candidates = harmless
+  } else if now < view.deadline() {
+    if @note_holdup(id, :last_copy) { out.record(:held_back(id, candidates[0])) }
     return none
   }
 
@@ -262,6 +276,13 @@ fn Dispatcher.consider(
     }
     :no_idle_machine => panic("there's a candidate")
   }
+}
+
+fn Dispatcher.is_wanted(self, asset: Asset) -> Bool { (@demand.get(asset) else 0) > 0 }
+
+fn Dispatcher.keeps_last_copies(self, id: MachineId, view: View) -> Bool {
+  last = @roster.last_copies(id, asset => @is_wanted(asset) and not view.needs.has(asset))
+  @plan.machine(id).can_hold(view.needs + last)
 }
 
 fn Dispatcher.busy_offers(
@@ -297,7 +318,7 @@ fn Dispatcher.note_holdup(edit self, id: ViewId, holdup: Holdup) -> Bool {
 
 fn Dispatcher.place(edit self, id: ViewId, offer: Offer, reason: Reason, edit out: Outbox) {
   view = @plan.view(id)
-  precious = @roster.precious(offer.machine, asset => (@demand.get(asset) else 0) > 0)
+  precious = @roster.precious(offer.machine, asset => @is_wanted(asset))
   job = Job { view: id, needs: view.needs, render_time: view.render_time, precious }
   out.record(:placed(id, offer, reason))
   _ = @holdups.swap_remove(id)

@@ -8,6 +8,7 @@ pub type Event =
   | placed(ViewId, Offer, Reason)
   | waits(ViewId, busy: Offer, idle: Offer)
   | blocked(ViewId, Asset)
+  | held_back(ViewId, MachineId)
   | arranged(MachineId, Transfer)
   | finished(ViewId, Render)
   | went_silent(MachineId)

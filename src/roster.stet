@@ -97,17 +97,19 @@ pub fn Roster.free_in(self, id: MachineId, now: Duration) -> Estimate {
   peer.offer(@supplies(job.needs, id), 0s).copy_time + job.render_time
 }
 
-// The copies that this machine should clear last. One that nobody else can supply comes before one
-// that could be fetched again, and among each kind, one that an unfinished view wants comes first.
-pub fn Roster.precious(self, id: MachineId, is_wanted: fn(Asset) -> Bool) -> List<Asset> {
+// This machine's copies of wanted files that no other machine within reach could supply.
+pub fn Roster.last_copies(self, id: MachineId, is_wanted: fn(Asset) -> Bool) -> List<Asset> {
   holder = @peer(id)
-  var ranked = List<(Bool, Bool, Asset)>()
-  for asset, _ in holder.status.copies {
-    is_replaceable =
-      holder.lacks(asset) > 0 or @peers.any(peer => peer.id != id and peer.can_serve(asset))
-    is_unwanted = not is_wanted(asset)
-    if not (is_replaceable and is_unwanted) { ranked.push((is_replaceable, is_unwanted, asset)) }
-  }
+  holder.status.copies.keys().filter(asset => {
+    is_wanted(asset)
+      and holder.can_serve(asset)
+      and not @peers.any(peer => peer.id != id and peer.can_serve(asset))
+  })
+}
 
-  ranked.sorted_by(entry => (entry.0, entry.1)).map(entry => entry.2)
+// The copies that this machine should clear last: those of wanted files, with its last copies
+// first.
+pub fn Roster.precious(self, id: MachineId, is_wanted: fn(Asset) -> Bool) -> List<Asset> {
+  last = @last_copies(id, is_wanted)
+  last + @peer(id).status.copies.keys().filter(asset => is_wanted(asset) and not last.has(asset))
 }

@@ -54,10 +54,12 @@ test "neither a missing machine nor a part of a file is a source" {
   expect roster.first_unreachable([tower, wood]) == wood
 }
 
-test "the last copy of a file is more precious than a wanted one" {
+test "wanted copies are precious, and the last one within reach most of all" {
   var roster = roster()
   roster.peer(first).status.copies = Map.of_pairs([(tower, tower.size), (wood, wood.size)])
   expect roster.precious(first, asset => asset == tower) == [tower]
   roster.peer(slow).is_present = false
-  expect roster.precious(first, asset => asset == tower) == [wood, tower]
+  expect roster.precious(first, _ => true) == [wood, tower]
+  expect roster.last_copies(first, _ => true) == [wood]
+  expect roster.precious(first, asset => asset == tower) == [tower]
 }

@@ -177,6 +177,26 @@ test "the run ends when what a view needs is gone for good" {
     == [:no_machine_left]
 }
 
+// Once `home` is gone, the tower is only on `small`, which has no room for the park beside it.
+test "a file's last copy is cleared only for a view that's past its limit" {
+  (limit, is_stranded) = each(("1h", false), ("20s", true))
+  result = run_office([
+    "file tower@1 size=1GB",
+    "file park@1 size=1GB",
+    "machine home disk=1GB link=80Mbps has=tower@1",
+    "machine small disk=1GB link=80Mbps",
+    "machine large disk=9GB link=80Mbps has=park@1",
+    "view a needs=tower@1 takes=5m limit=0s",
+    "view b needs=tower@1 takes=3m limit=0s",
+    "view c needs=park@1 takes=1m limit={limit} at=270s",
+    "off home at=4m",
+  ])
+
+  expect result.events.has(:held_back(ViewId(2), MachineId(1)))
+  expect result.ending.obstacles.has(ViewId(0)) == is_stranded
+  expect result.finishes.size == if is_stranded { 2 } else { 3 }
+}
+
 // Every node acts at once here, so this is where their rules are checked against each other.
 fn audit_run(seed: Int, is_reliable: Bool) {
   plan = office_file.parse(audit.random_office(seed, is_reliable))

@@ -19,6 +19,10 @@ pub fn describe_decision(plan: Office, event: Event) -> Text? {
     :blocked(view, asset) => {
       "{plan.view(view).name} waits for {plan.file_name(asset)}: no machine within reach has it"
     }
+    :held_back(view, id) => {
+      "{plan.view(view).name} waits: {plan.machine(id).name} would have to clear the last copy "
+        + "within reach of a file that another view needs"
+    }
     :finished(view, render) => {
       "{plan.view(view).name} is done: {plan.machine(render.machine).name} finished it at "
         + format_clock(render.finished)
