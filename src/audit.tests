@@ -68,7 +68,7 @@ pub type Auditor {
 
 pub fn Auditor.new(plan: Office) -> Auditor {
   machines = plan.machines.map(machine => Seen {
-    held: Map.of(machine.originals, asset => (asset, Int(asset.size))),
+    held: Map.of(machine.originals.keys(), asset => (asset, Int(asset.size))),
   })
 
   Auditor { plan, machines }
@@ -79,7 +79,7 @@ fn Auditor.has(self, machine: Int, asset: Asset) -> Bool {
 }
 
 fn Auditor.fits(self, machine: Int, view: ViewId) -> Bool {
-  files = Set.of(@plan.machines[machine].originals + @plan.views[Int(view)].needs)
+  files = Set.of(@plan.machines[machine].originals.keys() + @plan.views[Int(view)].needs)
   files.keys().sum(asset => Int(asset.size)) <= @plan.machines[machine].disk_size
 }
 

@@ -5,7 +5,7 @@ import ./office { Asset, Machine }
 // wanted. A copy takes up its full size from the start, so a transfer never runs out of space.
 pub type Disk { pub readonly machine: Machine, pub readonly copies: Map<Asset, Size> }
   // It never holds more than its size.
-  claim space_for(@machine.originals) + space_for(@copies.keys()) <= @machine.disk_size
+  claim space_for(@machine.originals.keys()) + space_for(@copies.keys()) <= @machine.disk_size
   // Its originals are never cleared.
   claim every method { @machine == (old self).machine }
 
@@ -43,12 +43,14 @@ pub fn Disk.make_room(edit self, needs: [Asset], precious: [Asset]) -> List<Asse
     kept[asset] = @copies.get(asset) else 0
   }
 
-  var free = @machine.disk_size - office.total_size(@machine.originals) - office.total_size(wanted)
+  var free =
+    @machine.disk_size - office.total_size(@machine.originals.keys()) - office.total_size(wanted)
   var cleared = List<Asset>()
   others = @copies.keys().filter(asset => not kept.has(asset))
   for asset in others.sorted_by(asset => precious.find(asset) else precious.size) {
     invariant free >= 0
-    invariant space_for(@machine.originals) + space_for(kept.keys()) + free <= @machine.disk_size
+    invariant space_for(@machine.originals.keys()) + space_for(kept.keys()) + free
+      <= @machine.disk_size
     invariant every needed in wanted { kept.has(needed) }
     invariant every key, bytes in kept { bytes == (@copies.get(key) else 0) }
 

@@ -5,7 +5,7 @@ const glass = Asset { number: 3, size: 10 }
 
 // A full disk, on which stone was used after wood.
 fn full_disk() -> Disk {
-  var disk = Disk(Machine { name: "ipê", disk_size: 30, link: 1, originals: [original] })
+  var disk = Disk(Machine { name: "ipê", disk_size: 30, link: 1, originals: Set.of([original]) })
   for asset in [wood, stone] {
     expect disk.make_room([asset], []) == []
     expect disk.store(asset, 0, 10)

@@ -9,7 +9,7 @@ pub type ViewId = distinct Int
 pub data Asset { number: Size, size: Bytes }
 
 // `originals` are the files that staff put on the machine, which it never clears.
-pub data Machine { name: Text, disk_size: Bytes, link: BytesPerSecond, originals: List<Asset> }
+pub data Machine { name: Text, disk_size: Bytes, link: BytesPerSecond, originals: Set<Asset> }
 
 // All times are counted from the start of the run.
 pub data View {
@@ -67,6 +67,6 @@ pub fn total_size(assets: [Asset]) -> Int { assets.sum(asset => Int(asset.size))
 
 // Whether these files fit beside the machine's originals, once everything else is cleared.
 pub fn Machine.can_hold(self, needs: [Asset]) -> Bool {
-  total_size(@originals) + total_size(needs.filter(asset => not @originals.has(asset)))
+  total_size(@originals.keys()) + total_size(needs.filter(asset => not @originals.has(asset)))
     <= @disk_size
 }

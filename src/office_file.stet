@@ -95,7 +95,7 @@ fn Reader.add_machine(edit self, name: Str, edit fields: Fields) {
     name,
     disk_size: read_size(fields.required("disk")),
     link: read_speed(fields.required("link")),
-    originals: @read_assets(fields.optional("has") else ""),
+    originals: Set.of(@read_assets(fields.optional("has") else "")),
   }
 
   if not machine.can_hold([]) { fail bad_line("the files on {name} don't fit on its disk") }

@@ -13,7 +13,12 @@ test "an office is read whole" {
   expect parse("\u{FEFF}" + start + rest) == Office {
     file_names: ["tower@1", "tower@2"],
     machines: [
-      Machine { name: "ipê", disk_size: 4_000_000_000, link: 125_000_000, originals: [first] },
+      Machine {
+        name: "ipê",
+        disk_size: 4_000_000_000,
+        link: 125_000_000,
+        originals: Set.of([first]),
+      },
     ],
     views: [
       View {

@@ -7,7 +7,11 @@ const old_tower = Asset { number: 0, size: 15 }
 const new_tower = Asset { number: 1, size: 15 }
 
 fn station() -> Workstation {
-  Workstation(here, Machine { name: "ipê", disk_size: 30, link: 10, originals: [old_tower] }, 2ms)
+  Workstation(
+    here,
+    Machine { name: "ipê", disk_size: 30, link: 10, originals: Set.of([old_tower]) },
+    2ms,
+  )
 }
 
 fn lobby_order(number: Int, asset: Asset) -> Message {
