@@ -6,6 +6,7 @@ import ./office { Asset, Machine }
 pub type Disk { pub readonly machine: Machine, pub readonly copies: Map<Asset, Size> }
   // It never holds more than its size.
   claim space_for(@machine.originals.keys()) + space_for(@copies.keys()) <= @machine.disk_size
+  claim every asset, bytes in @copies { bytes <= asset.size }
   // Its originals are never cleared.
   claim every method { @machine == (old self).machine }
 

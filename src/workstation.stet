@@ -15,6 +15,10 @@ pub type Task =
   | rendering(job: Job, started: Duration)
   | finished(view: ViewId, started: Duration)
 
+spec fn job_of(task: Task) -> Job? {
+  if task is :copying(job) | :rendering(job, _) { job } else { none }
+}
+
 type Fetch { transfer: Transfer, ask_at: Duration }
 
 pub type Workstation {
@@ -30,6 +34,10 @@ pub type Workstation {
   // From the moment that a view starts until it ends, every file that it named is here, whole.
   claim if @task is :rendering(job, _) {
     every asset in job.needs { @disk.has(asset) }
+  }
+  // Only a message gives it a job, or changes the one that it has.
+  claim every method except [receive, obey, accept] {
+    job_of(@task) is none or job_of(@task) == job_of((old self).task)
   }
   // It keeps the same disk, and so the same originals.
   claim every method { @disk.machine == (old self).disk.machine }
@@ -65,6 +73,11 @@ pub fn Workstation.receive(
   message: Message,
   edit out: Outbox,
 ) {
+  // A new job is exactly the one that was ordered, with no file left out.
+  claim if job_of(@task) is some(job) and job_of((old self).task) != job {
+    message is :order(order) and order.job == job
+  }
+
   match (from, message) {
     (:dispatcher, :order(order)) => @obey(now, order, edit out)
     (:station(_), :request(piece)) => {
