@@ -90,3 +90,12 @@ test "input that can't be used makes the exit code 2" with scenarios {
     expect run_command("office --until 400d").exit_code == 2
   })
 }
+
+const example: [u8] = embed "../examples/paulista.office"
+const example_report: [u8] = embed "../examples/paulista.report"
+
+test "the example gives the report that's kept beside it" with scenarios {
+  with_tool(() => {
+    expect run_command("-", input: example) == CommandResult { stdout: example_report.utf8_lossy() }
+  })
+}

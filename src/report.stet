@@ -29,7 +29,7 @@ pub fn Report.text(self, plan: Office, ending: Ending) -> Text {
   }
 
   finishes = @rows.filter_map(row => row.render?.finished)
-  text.add("Finished {finishes.size} of {@rows.size.with_noun("view", "views")}")
+  text.add("Finished {finishes.size.with_commas()} of {@rows.size.with_noun("view", "views")}")
   if finishes.max() is some(last) { text.add(" by {format_clock(last)}") }
 
   copied = @rows.sum(row => row.copied)

@@ -1,0 +1,27 @@
+#!/bin/sh
+# Runs an office far larger than a real one: 50 machines, which are each switched off once, 320
+# files and 2,000 views, on a network that loses messages.
+set -eu
+
+awk 'BEGIN {
+  for (file = 0; file < 320; file++) printf "file f%d@1 size=%dMB\n", file, 100 + file * 37 % 1900
+
+  # The first 40 machines each hold one project, of eight files.
+  for (machine = 0; machine < 50; machine++) {
+    printf "machine m%d disk=80GB link=%s has=", machine, machine % 2 ? "100Mbps" : "1Gbps"
+    for (n = 0; machine < 40 && n < 8; n++) printf "%sf%d@1", n ? "," : "", machine * 8 + n
+    printf "\noff m%d at=%dm for=20m\n", machine, 1 + machine * 53 % 300
+  }
+
+  for (view = 0; view < 2000; view++) {
+    printf "view v%d takes=%dm limit=%dm needs=", view, 2 + view * 7 % 29, view * 11 % 600
+    for (n = 0; n < 6; n++) printf "%sf%d@1", n ? "," : "", view * 13 % 40 * 8 + (view + n) % 8
+    printf "\n"
+  }
+
+  print "network loss=5% duplicates=1% delay=1ms..20ms"
+}' > office
+
+"$PROGRAM" office > report
+grep -q '^Finished 2,000 of 2,000 views' report
+test "$(grep -c ' is done: ' report)" = 2000
