@@ -7,6 +7,10 @@
 - **May a machine clear the files that staff put on it?** The spec protects only a running view's
   files. Here those originals are never cleared either, so a machine "can hold" a view's files only
   if they fit beside its originals.
+- **Is a view "running" while its files are being copied?** Its own machine keeps them from then on,
+  but its sources are bound only by the rule on last copies below. So an overdue view can clear the
+  last copy of a file whose original is gone, and strand another view. The spec's "any idle machine"
+  was put first.
 - **Can the dispatcher disappear?** Here it can't, though its messages are lost like any others.
 
 ## Rules that must always hold
@@ -14,6 +18,28 @@
 2. Files that a running view needs are never cleared for space.
 3. Once a view's waiting limit has passed, it takes any idle machine that can hold its files.
 4. The files that staff put on a machine are never cleared, and no disk holds more than its size.
-5. No view is forgotten. It finishes, whatever the network loses, as long as its files and a machine
-   that can hold them are left. Otherwise the report says why it didn't.
+5. No view is forgotten. Given time, it finishes despite lost messages, as long as its files and a
+   machine that can hold them are left. Otherwise the report says why it didn't.
 6. The report tells the truth about finish times and bytes copied, and every placement has a reason.
+
+## Other rules
+- A waiting limit counts from the view's submission, and doesn't start again when it's reassigned.
+- Overdue views choose first, starting with the longest overdue. Then come views whose files are all
+  on an idle machine, and then the rest, in the order submitted.
+- A view doesn't wait for a machine that's expected after its limit. It copies at once.
+- A wait counts the views already waiting for that machine, and what the machine would still copy.
+- A tie between waiting and copying goes to copying, and one between machines to the first listed.
+- Estimates allow for link speeds and for other copies from the same source, but not for lost messages.
+- A view avoids a machine that would have to clear the last copy within reach of a file that another
+  unfinished view needs. It takes one only when it's overdue and no other idle machine has room.
+- A machine clears copies only for space: first those that no unfinished view needs, and last those
+  that no other machine within reach has.
+- A machine renders one view at a time, and copies only for that view. All render at the same speed.
+- An interrupted copy resumes where it stopped, from any source. An interrupted render starts again.
+- A machine is taken to be gone after 20 seconds of silence, plus the network's longest delay.
+- If a machine comes back with a view that has gone to another, the one that should finish first
+  keeps it. If both finish, the first report counts.
+- A finish time is when the render ended, even if the dispatcher heard later. An image on a machine
+  that never comes back doesn't count. Images take no disk space and no time to send.
+- A view's bytes copied are those stored for it on any machine, including attempts that were dropped.
+  The bytes "sent" also include pieces that were lost or not needed.
