@@ -57,12 +57,12 @@ and copying, and src/simulation.stet runs the nodes on src/network.stet.
 ## What's proved
 
 - From the moment that a view starts until it ends, its workstation has the whole of every file
-  version in the order that it was given. So none of them is cleared meanwhile, whatever messages arrive.
+  version that the dispatcher's order named. So none of them is cleared meanwhile, whatever messages arrive.
 - A workstation's originals are never cleared, and its disk never holds more than its size.
 - A copy grows only by the piece that continues it, so it has no gaps and counts no byte twice.
 - Offered any idle machine, a view that's past its limit takes one. A view chooses to wait only for a
   machine that's expected within its limit, and where it's expected to start sooner. Otherwise it takes
-  the idle machine with the shortest copy.
+  whichever of the offered idle machines has the shortest copy.
 
 ## What's only tested
 
