@@ -49,6 +49,27 @@ pub fn random_office(seed: Int, is_reliable: Bool) -> Text {
   text
 }
 
+// Writes the file for an evening's views, listed project by project. Each machine starts with the
+// models of up to two projects, and many views reach their limits at the same moment.
+pub fn random_evening(seed: Int) -> Text {
+  var rng = random.new(seed), text = ""
+  projects = List.filled_by(4, number => "p{number}@1")
+  for project in projects { text.add("file {project} size={rng.between(10, 90)}MB\n") }
+  for number in 0..10 {
+    models = rng.sample(projects, rng.between(0, 2)).join(",")
+    text.add("machine m{number} disk=1GB link={rng.between(8, 80)}Mbps has={models}\n")
+  }
+
+  for at, project in projects {
+    for number in 0..rng.between(2, 7) {
+      times = "takes={rng.between(1, 6) * 10}s limit={rng.below(3) * 30}s"
+      text.add("view v{at}-{number} needs={project} {times}\n")
+    }
+  }
+
+  text
+}
+
 // `held` is how many bytes of each file are on the disk, and `job` is the view that it was given.
 type Seen {
   held: Map<Asset, Int>,
@@ -58,6 +79,10 @@ type Seen {
   is_off: Bool = false,
   is_silent: Bool = false,
 }
+
+// For each machine, the whole files that the dispatcher has heard that it has. One that's silent
+// has none.
+pub type Known = List<Set<Asset>>
 
 pub type Auditor {
   plan: Office,
@@ -146,6 +171,69 @@ pub fn Auditor.observe(edit self, now: Duration, event: Event) {
       @machines[Int(outage.machine)].is_off = false
     }
     :waits(_, _, _) | :blocked(_, _) | :held_back(_, _) | :arranged(_, _) => {}
+  }
+}
+
+// The views that are submitted and unfinished, and that no machine within reach has been given.
+fn Auditor.queued(self, now: Duration) -> List<ViewId> {
+  @plan.view_ids().filter(id => {
+    @plan.views[Int(id)].submitted <= now
+      and not @finished.has(id)
+      and not @machines.any(seen => seen.job == id and not seen.is_silent)
+  })
+}
+
+// The idle machines that are known to have all of the view's files.
+fn Auditor.homes(self, view: ViewId, known: Known) -> List<MachineId> {
+  @plan.machine_ids().filter(id => {
+    seen = @machines[Int(id)]
+    seen.job is none
+      and not seen.is_silent
+      and @plan.views[Int(view)].needs.all(asset => known[Int(id)].has(asset))
+  })
+}
+
+fn Auditor.deadline(self, view: ViewId) -> Duration {
+  @plan.views[Int(view)].submitted + @plan.views[Int(view)].waiting_limit
+}
+
+// A view copies onto a machine that a queued view is ready to use only if it's overdue, and its
+// limit passed before the other's.
+pub fn Auditor.check_copying(self, now: Duration, view: ViewId, machine: MachineId, known: Known) {
+  if @homes(view, known).has(machine) { return }
+  for other in @queued(now) {
+    if @homes(other, known).has(machine) {
+      expect @deadline(view) <= now and @deadline(view) < @deadline(other)
+    }
+  }
+}
+
+// The view's place in the order of choosing, given the machines that are idle at this point.
+fn Auditor.turn(
+  self,
+  now: Duration,
+  view: ViewId,
+  known: Known,
+) -> (Int, Duration, Int, Duration, Int) {
+  submitted = @plan.views[Int(view)].submitted
+  is_ready = not @homes(view, known).is_empty()
+  if @deadline(view) <= now {
+    (1, @deadline(view), if is_ready { 0 } else { 1 }, submitted, Int(view))
+  } else {
+    (if is_ready { 2 } else { 3 }, 0s, 0, submitted, Int(view))
+  }
+}
+
+// A view that's ready takes the first machine that has its files. No view passes one whose turn is
+// earlier, unless that one may stay queued: it isn't ready, and it's within its limit, lacks a
+// source or fits no idle machine.
+pub fn Auditor.check_turn(self, now: Duration, view: ViewId, machine: MachineId, known: Known) {
+  if @homes(view, known).first() is some(home) { expect machine == home }
+  for other in @queued(now) {
+    if @turn(now, other, known) >= @turn(now, view, known) { continue }
+    expect @homes(other, known).is_empty()
+    is_reachable = @plan.views[Int(other)].needs.all(asset => known.any(files => files.has(asset)))
+    if @deadline(other) <= now and is_reachable { expect not @fits(Int(machine), other) }
   }
 }
 

@@ -197,12 +197,30 @@ test "a file's last copy is cleared only for a view that's past its limit" {
   expect result.finishes.size == if is_stranded { 2 } else { 3 }
 }
 
+// Read from the statuses themselves, and not through the dispatcher's own questions about them.
+fn World.known(self) -> audit.Known {
+  @dispatcher.roster.peers.map(peer => {
+    if not peer.is_present { return Set<Asset>() }
+    whole = peer.status.copies.keys().filter(asset => peer.status.copies[asset] == asset.size)
+    Set.of(peer.machine.originals.keys() + whole)
+  })
+}
+
 // Every node acts at once here, so this is where their rules are checked against each other.
-fn audit_run(seed: Int, is_reliable: Bool) {
-  plan = office_file.parse(audit.random_office(seed, is_reliable))
+fn audit_run(text: Str, seed: Int, is_reliable: Bool) {
+  plan = office_file.parse(text)
   var world = World(plan, seed), auditor = audit.Auditor(plan)
   while world.step(24h) is some(recorded) {
-    for event in recorded { auditor.observe(world.now, event) }
+    for event in recorded {
+      if event is :placed(view, offer, _) {
+        known = world.known()
+        auditor.check_copying(world.now, view, offer.machine, known)
+        auditor.check_turn(world.now, view, offer.machine, known)
+      }
+
+      auditor.observe(world.now, event)
+    }
+
     auditor.check_limits(world.now, asset => {
       if is_reliable {
         return plan.machines.any(machine => machine.originals.has(asset))
@@ -216,16 +234,22 @@ fn audit_run(seed: Int, is_reliable: Bool) {
   auditor.check_ending()
 }
 
-test "every rule holds in a random office" (seed: u32) { audit_run(seed, true) }
+test "every rule holds in a random office" (seed: u32) {
+  audit_run(audit.random_office(seed, true), seed, true)
+}
+
+test "every rule holds when views are listed project by project" (seed: u32) {
+  audit_run(audit.random_evening(seed), seed, true)
+}
 
 test "every rule holds while messages are lost and machines disappear" (seed: u32) {
-  audit_run(seed, false)
+  audit_run(audit.random_office(seed, false), seed, false)
 }
 
 // Few offices have a view that reaches its limit while it waits for a late machine.
 test "every rule holds in enough offices to meet the rare cases" {
   set_time_limit(120s)
-  for seed in 0..1500 { audit_run(seed, false) }
+  for seed in 0..1500 { audit_run(audit.random_office(seed, false), seed, false) }
 }
 
 test "a seed always gives the same run" {
