@@ -21,11 +21,20 @@
 5. No view is forgotten. Given time, it finishes despite lost messages, as long as its files and a
    machine that can hold them are left. Otherwise the report says why it didn't.
 6. The report tells the truth about finish times and bytes copied, and every placement has a reason.
+7. A view within its limit is never sent to copy onto a machine that the dispatcher knows to have all
+   the files of a queued view. Nor is an overdue view, if that queued view's limit passed at the same
+   moment or earlier.
 
 ## Other rules
 - A waiting limit counts from the view's submission, and doesn't start again when it's reassigned.
-- Overdue views choose first, starting with the longest overdue. Then come views whose files are all
-  on an idle machine, and then the rest, in the order submitted.
+- A view is *ready* if its files are all on a machine that's still idle: one that no view has taken by
+  choosing earlier, even at the same instant. Views choose in this order, and remaining ties go by
+  time of submission and then by listed order:
+  1. Overdue views, the longest overdue first. Among those whose limits passed at the same moment,
+     the ready ones go first. A longer overdue view takes any idle machine that can hold its files,
+     whoever has files there.
+  2. Ready views within their limits.
+  3. The rest, which weigh waiting against copying.
 - A view doesn't wait for a machine that's expected after its limit. It copies at once.
 - A wait counts the views already waiting for that machine, and what the machine would still copy.
 - A tie between waiting and copying goes to copying, and one between machines to the first listed.

@@ -1,6 +1,6 @@
 0:00:00  fachada goes to ipê: its files are already there
-0:00:00  saguão goes to peroba: copying 9.2 GB (1m14s) is no slower than waiting for ipê (25m)
 0:00:00  jardim goes to jatobá: its files are already there
+0:00:00  saguão goes to peroba: copying 9.2 GB (1m14s) is no slower than waiting for jatobá (18m16s)
 0:00:00  galeria waits for jatobá: it should start there in 6m, while copying 13.5 GB to cedro would take 18m
 0:06:00  jardim is done: jatobá finished it at 0:06:00
 0:06:00  galeria goes to jatobá: its files are already there
@@ -16,18 +16,18 @@
 0:30:00  (ipê is switched on)
 0:30:00  ipê is heard from again
 0:30:00  fachada is taken off ipê: the machine restarted and lost its work
-0:30:36  estudo is done: peroba finished it at 0:30:36
-0:42:51  terraço is done: jatobá finished it at 0:42:51
-0:48:20  fachada is done: cedro finished it at 0:48:20
+0:30:32  estudo is done: peroba finished it at 0:30:32
+0:42:49  terraço is done: jatobá finished it at 0:42:49
+0:48:24  fachada is done: cedro finished it at 0:48:24
 
 View     Machine  Started  Finished   Bytes copied
-fachada  cedro    0:23:20   0:48:20  9,200,000,000
+fachada  cedro    0:23:24   0:48:24  9,200,000,000
 saguão   peroba   0:01:15   0:13:15  9,200,000,000
 jardim   jatobá   0:00:00   0:06:00              0
 galeria  jatobá   0:06:00   0:26:00              0
-estudo   peroba   0:25:36   0:30:36  4,500,000,000
-terraço  jatobá   0:34:51   0:42:51  6,200,000,000
+estudo   peroba   0:25:32   0:30:32  4,500,000,000
+terraço  jatobá   0:34:49   0:42:49  6,200,000,000
 
-Finished 6 of 6 views by 0:48:20.
-Copied 29,100,000,000 bytes (29.1 GB), and sent 29.65 GB to do so.
-The network lost 178 of 8,679 messages.
+Finished 6 of 6 views by 0:48:24.
+Copied 29,100,000,000 bytes (29.1 GB), and sent 29.61 GB to do so.
+The network lost 178 of 8,682 messages.

@@ -206,44 +206,63 @@ fn Dispatcher.arrange_transfer(edit self, id: MachineId, edit out: Outbox) {
   }
 }
 
-// Views that are past their limits choose first, starting with the longest overdue. Then come those
-// that need no copying, so that no other view takes the machine that they're suited to.
+// The more urgent views choose first. Among equally urgent ones, those that need no copying go
+// first, so that none of the others takes the machine that they're ready to use.
 fn Dispatcher.place_waiting_views(edit self, now: Duration, edit out: Outbox) {
   var idle = @plan.machine_ids().filter(id => @roster.peer(id).is_idle())
   if idle.is_empty() { return }
 
   underway =
     Set.of(@roster.peers.filter_map(peer => if peer.is_present { peer.view() } else { none }))
-  queue = @open.filter(id => not underway.has(id)).sorted_by(id => {
-    view = @plan.view(id)
-    if view.deadline() <= now { return (0, view.deadline()) }
-    is_at_home = idle.any(machine => view.needs.all(need => @roster.peer(machine).can_serve(need)))
-    (if is_at_home { 1 } else { 2 }, view.submitted)
-  })
-
+  queue = @open.filter(id => not underway.has(id)).sorted_by(id => @urgency(id, now))
   var forecasts = Map<MachineId, Forecast>()
-  for id in queue {
-    taken = @consider(id, idle, now, edit forecasts, edit out) else continue
-    idle.retain(machine => machine != taken)
-    if idle.is_empty() { return }
+  for equals in queue.chunks_by(id => @urgency(id, now)) {
+    // Readiness is tested at each view's turn, since an earlier view may have taken its machine.
+    var unready = List<ViewId>()
+    for id in equals {
+      if @is_ready(id, idle) {
+        @consider(id, edit idle, now, edit forecasts, edit out)
+      } else {
+        unready.push(id)
+      }
+
+      if idle.is_empty() { return }
+    }
+
+    for id in unready {
+      @consider(id, edit idle, now, edit forecasts, edit out)
+      if idle.is_empty() { return }
+    }
   }
 }
 
-// Returns the machine that the view was placed on, if it was.
+// Sorts overdue views first, starting with the longest overdue. Views within their limits all tie.
+fn Dispatcher.urgency(self, id: ViewId, now: Duration) -> (Int, Duration) {
+  deadline = @plan.view(id).deadline()
+  if deadline <= now { (0, deadline) } else { (1, 0s) }
+}
+
+// Whether one of these machines has all of the view's files.
+fn Dispatcher.is_ready(self, id: ViewId, idle: [MachineId]) -> Bool {
+  needs = @plan.view(id).needs
+  idle.any(machine => needs.all(asset => @roster.peer(machine).can_serve(asset)))
+}
+
+// Places the view on one of the `idle` machines and removes that from the list, or lets it wait.
 fn Dispatcher.consider(
   edit self,
   id: ViewId,
-  idle: [MachineId],
+  edit idle: List<MachineId>,
   now: Duration,
   edit forecasts: Map<MachineId, Forecast>,
   edit out: Outbox,
-) -> MachineId? {
+) {
   view = @plan.view(id)
   var candidates = idle.filter(machine => @plan.machine(machine).can_hold(view.needs))
-  if candidates.is_empty() { return none }
+  if candidates.is_empty() { return }
   if @roster.first_unreachable(view.needs) is some(asset) {
     if @note_holdup(id, :file(asset)) { out.record(:blocked(id, asset)) }
-    return none
+    return
   }
 
   // Clearing a file's last copy strands other views, so only an overdue view with no choice does
@@ -253,7 +272,7 @@ fn Dispatcher.consider(
     candidates = harmless
   } else if now < view.deadline() {
     if @note_holdup(id, :last_copy) { out.record(:held_back(id, candidates[0])) }
-    return none
+    return
   }
 
   supplies = @roster.supplies(view.needs)
@@ -262,7 +281,7 @@ fn Dispatcher.consider(
   match placement.choose(idle_offers, busy_offers, view.deadline() - now) {
     :place(offer, reason) => {
       @place(id, offer, reason, edit out)
-      offer.machine
+      idle.retain(machine => machine != offer.machine)
     }
     :wait(awaited, passed_over) => {
       edit forecast = forecasts[awaited.machine]
@@ -271,8 +290,6 @@ fn Dispatcher.consider(
       if @note_holdup(id, :machine(awaited.machine)) {
         out.record(:waits(id, awaited, passed_over))
       }
-
-      none
     }
     :no_idle_machine => panic("there's a candidate")
   }

@@ -40,6 +40,21 @@ test "a view waits out a short render, and copies rather than wait out a long on
   expect long.finishes == ["b spare 160", "a home 300"] and long.copied() == 1_000_000_000
 }
 
+// No machine starts with both of `b`'s files, and `c` is ready only until `a` takes `home`.
+test "a view that has lost its machine takes its turn among the rest, as listed" {
+  result = run_office([
+    "file tower@1 size=1GB",
+    "file park@1 size=1GB",
+    "machine home disk=1GB link=80Mbps has=tower@1",
+    "machine spare disk=9GB link=80Mbps has=park@1",
+    "view a needs=tower@1 takes=1h limit=2h",
+    "view b needs=tower@1,park@1 takes=1m limit=2h",
+    "view c needs=tower@1 takes=1m limit=1h",
+  ])
+
+  expect result.finishes == ["b spare 160", "c spare 220", "a home 3600"]
+}
+
 test "two copies from one source share its link" {
   result = run_office([
     two_machines,
