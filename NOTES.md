@@ -1,23 +1,16 @@
 # Notes
 
 ## Open questions
-- **What if a view's limit has passed, but no reachable machine has one of its files?** The spec
-  says that it accepts any idle machine. It stays in the queue until the file can be reached, since
-  it would otherwise block a machine that other views could use.
-- **May a machine clear the files that staff put on it?** The spec protects only a running view's
-  files. Here those originals are never cleared either, so a machine "can hold" a view's files only
-  if they fit beside its originals.
-- **Is a view "running" while its files are being copied?** Its own machine keeps them from then on,
-  but its sources are bound only by the rule on last copies below. So an overdue view can clear the
-  last copy of a file whose original is gone, and strand another view. The spec's "any idle machine"
-  was put first.
-- **Can the dispatcher disappear?** Here it can't, though its messages are lost like any others.
+None.
 
 ## Rules that must always hold
 1. A view starts only with every exact file version that it named, whole.
 2. Files that a running view needs are never cleared for space.
-3. Once a view's waiting limit has passed, it takes any idle machine that can hold its files.
-4. The files that staff put on a machine are never cleared, and no disk holds more than its size.
+3. Once a view's waiting limit has passed, it takes any idle machine that can hold its files. But it
+   stays queued while no reachable machine has one of them, so as not to block a machine that other
+   views could use.
+4. The files that staff put on a machine are never cleared, and no disk holds more than its size. So a
+   machine "can hold" a view's files only if they fit beside those originals.
 5. No view is forgotten. Given time, it finishes despite lost messages, as long as its files and a
    machine that can hold them are left. Otherwise the report says why it didn't.
 6. The report tells the truth about finish times and bytes copied, and every placement has a reason.
@@ -41,10 +34,14 @@
 - Estimates allow for link speeds and for other copies from the same source, but not for lost messages.
 - A view avoids a machine that would have to clear the last copy within reach of a file that another
   unfinished view needs. It takes one only when it's overdue and no other idle machine has room.
+- A view's own machine keeps its files from the time that copying begins, but its sources are bound
+  only by that rule on last copies. So an overdue view can clear the last copy of a file whose
+  original is gone, and strand another view.
 - A machine clears copies only for space: first those that no unfinished view needs, and last those
   that no other machine within reach has.
 - A machine renders one view at a time, and copies only for that view. All render at the same speed.
 - An interrupted copy resumes where it stopped, from any source. An interrupted render starts again.
+- The dispatcher never disappears, though its messages are lost like any others.
 - A machine is taken to be gone after 20 seconds of silence, plus the network's longest delay.
 - If a machine comes back with a view that has gone to another, the one that should finish first
   keeps it. If both finish, the first report counts.
