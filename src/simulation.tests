@@ -212,6 +212,31 @@ test "a file's last copy is cleared only for a view that's past its limit" {
   expect result.finishes.size == if is_stranded { 2 } else { 3 }
 }
 
+// Once `home` is gone, the tower is only on `left` and `right`, and the park fits beside it on
+// neither.
+test "two views that are placed together don't each clear one of a file's last two copies" {
+  result = run_office([
+    "file tower@1 size=1GB",
+    "file park@1 size=1GB",
+    "machine home disk=1GB link=800Mbps has=tower@1",
+    "machine left disk=1GB link=800Mbps",
+    "machine right disk=1GB link=800Mbps",
+    "machine store disk=1GB link=800Mbps has=park@1",
+    "view a needs=tower@1 takes=1m limit=0s",
+    "view b needs=tower@1 takes=1m limit=0s",
+    "view c needs=tower@1 takes=1m limit=0s",
+    "view d needs=park@1 takes=30m limit=5h at=5m",
+    "view e needs=park@1 takes=30m limit=5h at=5m",
+    "view f needs=park@1 takes=30m limit=5h at=5m",
+    "view late needs=tower@1 takes=1m limit=1h at=10m",
+    "off home at=3m",
+  ])
+
+  expect result.ending.obstacles.is_empty() and result.finishes.size == 7
+  expect result.events.has(:held_back(ViewId(5), MachineId(2)))
+  expect result.finishes[3] == "late right 660"
+}
+
 // Read from the statuses themselves, and not through the dispatcher's own questions about them.
 fn World.known(self) -> audit.Known {
   @dispatcher.roster.peers.map(peer => {
