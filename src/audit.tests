@@ -1,5 +1,6 @@
 // Checks a run against the rules in NOTES.md. The auditor keeps its own picture of every machine,
-// from the events alone, and calls none of the nodes' code.
+// from the events alone, and calls none of the nodes' code. It's also told what the dispatcher has
+// heard, since that's all that the dispatcher can act on.
 import random
 import ./events { Event }
 import ./office { Asset, MachineId, Office, ViewId }
@@ -70,7 +71,43 @@ pub fn random_evening(seed: Int) -> Text {
   text
 }
 
+// Writes the file for an office where old files spread to small disks, and their originals are then
+// lost. Views of new files compete for those disks before the old ones are wanted again.
+pub fn random_shortage(seed: Int) -> Text {
+  var rng = random.new(seed), text = ""
+  for number in 0..2 {
+    for age in ["old", "new"] {
+      text.add("file {age}@{number} size={rng.between(10, 20)}MB\n")
+    }
+  }
+
+  text.add("machine archive disk=40MB link=800Mbps has=old@0,old@1\noff archive at=60s\n")
+  text.add("machine store disk=40MB link=800Mbps has=new@0,new@1\n")
+  for number in 0..rng.between(2, 5) {
+    text.add("machine m{number} disk={rng.between(20, 45)}MB link=80Mbps\n")
+    if rng.chance(0.2) {
+      text.add("unplug m{number} at={rng.between(70, 130)}s for=40s\n")
+    }
+  }
+
+  for number in 0..rng.between(4, 8) {
+    limit = if rng.chance(0.1) { "0s" } else { "10m" }
+    text.add("view early{number} needs=old@{rng.below(2)} takes=10s limit=0s\n")
+    text.add(
+      "view new{number} needs=new@{rng.below(2)} takes=1m limit={limit} at={rng.between(100, 102)}s\n"
+    )
+  }
+
+  for number in 0..2 {
+    text.add("view late{number} needs=old@{number} takes=10s limit=10m at=4m\n")
+  }
+
+  text.add("network loss={rng.below(3) * 20}% delay=1ms..{1 << rng.below(12)}ms\n")
+  text
+}
+
 // `held` is how many bytes of each file are on the disk, and `job` is the view that it was given.
+// `guarded` has the files that it was then known to have, and so mustn't clear the last copy of.
 type Seen {
   held: Map<Asset, Int>,
   job: ViewId? = none,
@@ -78,6 +115,7 @@ type Seen {
   copied: Int = 0,
   is_off: Bool = false,
   is_silent: Bool = false,
+  guarded: Set<Asset> = Set(),
 }
 
 // For each machine, the whole files that the dispatcher has heard that it has. One that's silent
@@ -113,7 +151,21 @@ fn Auditor.can_supply(self, machines: [Int], view: ViewId) -> Bool {
   @plan.views[Int(view)].needs.all(asset => machines.any(machine => @has(machine, asset)))
 }
 
-pub fn Auditor.observe(edit self, now: Duration, event: Event) {
+// Whether an unfinished view needs this file, and only this machine has it, of those within reach.
+fn Auditor.is_last_wanted_copy(self, machine: Int, asset: Asset) -> Bool {
+  holders =
+    @plan.machine_ids().filter(id => @has(Int(id), asset) and not @machines[Int(id)].is_silent)
+  holders == [MachineId(machine)]
+    and @plan.view_ids().any(id => not @finished.has(id) and @plan.views[Int(id)].needs.has(asset))
+}
+
+// An overdue view may clear any copy, and a machine that falls silent takes its own out of reach.
+// Either can remove a copy that the views already placed were relying on.
+fn Auditor.excuse_stranding(edit self) {
+  for edit seen in @machines { seen.guarded.clear() }
+}
+
+pub fn Auditor.observe(edit self, now: Duration, event: Event, read_known: fn() -> Known) {
   match event {
     :started(id, view) => {
       expect @plan.views[Int(view)].needs.all(asset => @has(Int(id), asset))
@@ -127,6 +179,7 @@ pub fn Auditor.observe(edit self, now: Duration, event: Event) {
         expect not @plan.views[Int(view)].needs.has(asset)
       }
 
+      expect not (@machines[Int(id)].guarded.has(asset) and @is_last_wanted_copy(Int(id), asset))
       _ = @machines[Int(id)].held.swap_remove(asset)
     }
     :received(id, receipt) => {
@@ -147,11 +200,16 @@ pub fn Auditor.observe(edit self, now: Duration, event: Event) {
     }
     :dropped(id, _) => @machines[Int(id)].running = none
     :placed(view, offer, _) => {
+      known = read_known()
+      @check_copying(now, view, offer.machine, known)
+      @check_turn(now, view, offer.machine, known)
       expect @fits(Int(offer.machine), view) and not @finished.has(view)
       expect @machines.all(seen => seen.is_silent or seen.job != view)
       expect @machines[Int(offer.machine)].job is none
         and not @machines[Int(offer.machine)].is_silent
       @machines[Int(offer.machine)].job = view
+      @machines[Int(offer.machine)].guarded = known[Int(offer.machine)]
+      if @deadline(view) <= now { @excuse_stranding() }
     }
     :withdrawn(_, id, why) => if why is not :silence { @machines[Int(id)].job = none }
     :finished(view, render) => {
@@ -162,7 +220,10 @@ pub fn Auditor.observe(edit self, now: Duration, event: Event) {
         if seen.job == view { seen.job = none }
       }
     }
-    :went_silent(id) => @machines[Int(id)].is_silent = true
+    :went_silent(id) => {
+      @machines[Int(id)].is_silent = true
+      @excuse_stranding()
+    }
     :came_back(id) => @machines[Int(id)].is_silent = false
     :outage_began(outage) => if outage.kind is :switched_off {
       @machines[Int(outage.machine)].is_off = true
@@ -199,7 +260,7 @@ fn Auditor.deadline(self, view: ViewId) -> Duration {
 
 // A view copies onto a machine that a queued view is ready to use only if it's overdue, and its
 // limit passed before the other's.
-pub fn Auditor.check_copying(self, now: Duration, view: ViewId, machine: MachineId, known: Known) {
+fn Auditor.check_copying(self, now: Duration, view: ViewId, machine: MachineId, known: Known) {
   if @homes(view, known).has(machine) { return }
   for other in @queued(now) {
     if @homes(other, known).has(machine) {
@@ -227,7 +288,7 @@ fn Auditor.turn(
 // A view that's ready takes the first machine that has its files. No view passes one whose turn is
 // earlier, unless that one may stay queued: it isn't ready, and it's within its limit, lacks a
 // source or fits no idle machine.
-pub fn Auditor.check_turn(self, now: Duration, view: ViewId, machine: MachineId, known: Known) {
+fn Auditor.check_turn(self, now: Duration, view: ViewId, machine: MachineId, known: Known) {
   if @homes(view, known).first() is some(home) { expect machine == home }
   for other in @queued(now) {
     if @turn(now, other, known) >= @turn(now, view, known) { continue }

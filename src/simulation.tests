@@ -251,16 +251,7 @@ fn audit_run(text: Str, seed: Int, is_reliable: Bool) {
   plan = office_file.parse(text)
   var world = World(plan, seed), auditor = audit.Auditor(plan)
   while world.step(24h) is some(recorded) {
-    for event in recorded {
-      if event is :placed(view, offer, _) {
-        known = world.known()
-        auditor.check_copying(world.now, view, offer.machine, known)
-        auditor.check_turn(world.now, view, offer.machine, known)
-      }
-
-      auditor.observe(world.now, event)
-    }
-
+    for event in recorded { auditor.observe(world.now, event, () => world.known()) }
     auditor.check_limits(world.now, asset => {
       if is_reliable {
         return plan.machines.any(machine => machine.originals.has(asset))
@@ -284,6 +275,18 @@ test "every rule holds when views are listed project by project" (seed: u32) {
 
 test "every rule holds while messages are lost and machines disappear" (seed: u32) {
   audit_run(audit.random_office(seed, false), seed, false)
+}
+
+test "every rule holds when copies outlive their originals" (seed: u32) {
+  audit_run(audit.random_shortage(seed), seed, false)
+}
+
+// In the last office, a copy is cleared before the dispatcher has heard that it's whole.
+test "every rule holds in enough shortages to meet the rare cases" {
+  set_time_limit(120s)
+  for seed in List.filled_by(300, at => at) + [2_764_472_321] {
+    audit_run(audit.random_shortage(seed), seed, false)
+  }
 }
 
 // Few offices have a view that reaches its limit while it waits for a late machine.
