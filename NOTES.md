@@ -34,6 +34,8 @@ None.
 - Estimates allow for link speeds and for other copies from the same source, but not for lost messages.
 - A view avoids a machine that would have to clear the last copy within reach of a file that another
   unfinished view needs. It takes one only when it's overdue and no other idle machine has room.
+  This goes by what the dispatcher has heard, less the copies that earlier views were sent to clear,
+  even at the same instant.
 - A view's own machine keeps its files from the time that copying begins, but its sources are bound
   only by that rule on last copies. So an overdue view can clear the last copy of a file whose
   original is gone, and strand another view.

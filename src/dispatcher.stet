@@ -87,6 +87,7 @@ pub fn Dispatcher.receive(
   peer.heard_at = now
   peer.status = status
   order_number = peer.order.number
+  if status.order_number == order_number { peer.clearing.clear() }
 
   if is_news {
     if status.work is :finished(view, started) { @finish(view, from, started, edit out) }
@@ -339,6 +340,7 @@ fn Dispatcher.place(edit self, id: ViewId, offer: Offer, reason: Reason, edit ou
   job = Job { view: id, needs: view.needs, render_time: view.render_time, precious }
   out.record(:placed(id, offer, reason))
   _ = @holdups.swap_remove(id)
+  @roster.peer(offer.machine).expect_clearing(job)
   @set_job(offer.machine, job)
   @arrange_transfer(offer.machine, edit out)
 }

@@ -2,10 +2,12 @@
 // beliefs come from statuses, so they may be out of date.
 import ./office { Asset, Machine, MachineId, Office, ViewId }
 import ./placement { Estimate, Offer }
-import ./protocol { Order, Status, Transfer }
+import ./protocol { Job, Order, Status, Transfer }
 import ./units { BytesPerSecond }
 
 // `status` is the newest one that has arrived, and `order` is what the machine should be doing.
+// `clearing` has the wanted copies that its orders leave no room for. They count as lost until a
+// status shows that it has the newest order, and so what it really kept.
 pub data Peer {
   id: MachineId,
   machine: Machine,
@@ -13,6 +15,7 @@ pub data Peer {
   heard_at: Duration = 0s,
   status: Status = Status { number: 0, order_number: 0, work: :idle, copies: Map() },
   order: Order = Order {},
+  clearing: Set<Asset> = Set(),
 }
 
 pub fn Peer.view(self) -> ViewId? { @order.job?.view }
@@ -25,6 +28,18 @@ pub fn Peer.lacks(self, asset: Asset) -> Size {
 }
 
 pub fn Peer.can_serve(self, asset: Asset) -> Bool { @is_present and @lacks(asset) == 0 }
+
+fn Peer.will_keep(self, asset: Asset) -> Bool { @can_serve(asset) and not @clearing.has(asset) }
+
+// Notes which precious copies won't fit beside this job's files. A disk keeps them in their order.
+pub fn Peer.expect_clearing(edit self, job: Job) {
+  kept = @machine.originals.union(Set.of(job.needs))
+  var free = @machine.disk_size - office.total_size(kept.keys())
+  for asset in job.precious {
+    if kept.has(asset) { continue }
+    if asset.size <= free { free -= asset.size } else { @clearing.add(asset) }
+  }
+}
 
 // The machine that can send a file fastest, and the share of its link that one more copy would get.
 pub data Supply { asset: Asset, source: MachineId, speed: BytesPerSecond }
@@ -97,13 +112,13 @@ pub fn Roster.free_in(self, id: MachineId, now: Duration) -> Estimate {
   peer.offer(@supplies(job.needs, id), 0s).copy_time + job.render_time
 }
 
-// This machine's copies of wanted files that no other machine within reach could supply.
+// This machine's copies of wanted files that no other machine within reach will keep.
 pub fn Roster.last_copies(self, id: MachineId, is_wanted: fn(Asset) -> Bool) -> List<Asset> {
   holder = @peer(id)
   holder.status.copies.keys().filter(asset => {
     is_wanted(asset)
       and holder.can_serve(asset)
-      and not @peers.any(peer => peer.id != id and peer.can_serve(asset))
+      and not @peers.any(peer => peer.id != id and peer.will_keep(asset))
   })
 }
 

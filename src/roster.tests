@@ -63,3 +63,14 @@ test "wanted copies are precious, and the last one within reach most of all" {
   expect roster.last_copies(first, _ => true) == [wood]
   expect roster.precious(first, asset => asset == tower) == [tower]
 }
+
+test "a copy is the last one if the only other is about to be cleared" {
+  is_short = each(false, true)
+  var roster = roster()
+  roster.peer(slow).is_present = false
+  for id in [first, second] { roster.peer(id).status.copies[wood] = wood.size }
+  roster.peer(first).machine.disk_size = tower.size + wood.size - if is_short { 1 } else { 0 }
+  job = Job { view: ViewId(0), needs: [tower], render_time: 5m, precious: [wood] }
+  roster.peer(first).expect_clearing(job)
+  expect roster.last_copies(second, _ => true).has(wood) == is_short
+}
