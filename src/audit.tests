@@ -301,13 +301,11 @@ fn Auditor.check_turn(self, now: Duration, view: ViewId, machine: MachineId, kno
 // No view is past its limit while an idle machine could take it. The dispatcher can only act on
 // what it has heard, so `is_reachable` says which files it knows a source for.
 pub fn Auditor.check_limits(self, now: Duration, is_reachable: fn(Asset) -> Bool) {
-  for at, view in @plan.views {
-    id = ViewId(at)
-    if now <= view.submitted + view.waiting_limit or @finished.has(id) { continue }
-    if @machines.any(seen => seen.job == id and not seen.is_silent) { continue }
+  for id in @queued(now) {
+    if now <= @deadline(id) { continue }
     for machine, seen in @machines {
       if seen.job is none and not seen.is_silent and @fits(machine, id) {
-        expect not view.needs.all(asset => is_reachable(asset))
+        expect not @plan.views[Int(id)].needs.all(asset => is_reachable(asset))
       }
     }
   }
