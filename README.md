@@ -68,6 +68,9 @@ and copying, and src/simulation.stet runs the nodes on src/network.stet.
 
 - That the dispatcher puts the view's own files in the order, finds the idle machines to offer,
   estimates the times, and acts when a limit passes.
+- The order in which views choose, and so that none copies onto a machine that a queued view is ready
+  to use, unless it's longer overdue.
+- That only an overdue view is sent to clear the last known copy of a file that another view needs.
 - That every view finishes if its files and a machine with room are left, despite lost messages and outages.
 - Reading the office's file, the network's speeds, and the report's times, bytes and reasons.
 
