@@ -1,110 +1,8 @@
 // Checks a run against the rules in NOTES.md. The auditor keeps its own picture of every machine,
 // from the events alone, and calls none of the nodes' code. It's also told what the dispatcher has
 // heard, since that's all that the dispatcher can act on.
-import random
 import ./events { Event }
 import ./office { Asset, MachineId, Office, ViewId }
-
-// Writes the file for a small, crowded office: its disks are tight, and its files have two
-// versions.
-pub fn random_office(seed: Int, is_reliable: Bool) -> Text {
-  var rng = random.new(seed), text = "", files = List<(Text, Int)>()
-  for number in 0..rng.between(1, 8) {
-    (name, size) = ("f{number / 2}@{number % 2}", rng.between(1, 40))
-    text.add("file {name} size={size}MB\n")
-    files.push((name, size))
-  }
-
-  machines = rng.between(1, 5)
-  homes = files.map(_ => rng.below(machines))
-  for number in 0..machines {
-    var originals = List<Text>(), disk = rng.between(1, 100)
-    for at, (name, size) in files {
-      if rng.chance(if homes[at] == number { 0.95 } else { 0.1 }) {
-        originals.push(name)
-        disk += size
-      }
-    }
-
-    text.add(
-      "machine m{number} disk={disk}MB link={rng.between(4, 80)}Mbps has={originals.join(",")}\n"
-    )
-  }
-
-  for number in 0..rng.between(1, 12) {
-    needs = rng.sample(files, min(rng.between(1, 3), files.size)).map(file => file.0).join(",")
-    times = "takes={rng.below(10) * 10}s limit={rng.below(10) * 10}s at={rng.below(4) * 30}s"
-    text.add("view v{number} needs={needs} {times}\n")
-  }
-
-  if is_reliable { return text }
-  text.add(
-    "network loss={rng.below(70)}% duplicates={rng.below(50)}% delay=1ms..{1 << rng.below(14)}ms\n"
-  )
-  for _ in 0..rng.below(6) {
-    kind = if rng.chance(0.5) { "off" } else { "unplug" }
-    length: Text = if rng.chance(0.85) { "for={1 << rng.below(9)}s" } else { "" }
-    text.add("{kind} m{rng.below(machines)} at={rng.below(240)}s {length}\n")
-  }
-
-  text
-}
-
-// Writes the file for an evening's views, listed project by project. Each machine starts with the
-// models of up to two projects, and many views reach their limits at the same moment.
-pub fn random_evening(seed: Int) -> Text {
-  var rng = random.new(seed), text = ""
-  projects = List.filled_by(4, number => "p{number}@1")
-  for project in projects { text.add("file {project} size={rng.between(10, 90)}MB\n") }
-  for number in 0..10 {
-    models = rng.sample(projects, rng.between(0, 2)).join(",")
-    text.add("machine m{number} disk=1GB link={rng.between(8, 80)}Mbps has={models}\n")
-  }
-
-  for at, project in projects {
-    for number in 0..rng.between(2, 7) {
-      times = "takes={rng.between(1, 6) * 10}s limit={rng.below(3) * 30}s"
-      text.add("view v{at}-{number} needs={project} {times}\n")
-    }
-  }
-
-  text
-}
-
-// Writes the file for an office where old files spread to small disks, and their originals are then
-// lost. Views of new files compete for those disks before the old ones are wanted again.
-pub fn random_shortage(seed: Int) -> Text {
-  var rng = random.new(seed), text = ""
-  for number in 0..2 {
-    for age in ["old", "new"] {
-      text.add("file {age}@{number} size={rng.between(10, 20)}MB\n")
-    }
-  }
-
-  text.add("machine archive disk=40MB link=800Mbps has=old@0,old@1\noff archive at=60s\n")
-  text.add("machine store disk=40MB link=800Mbps has=new@0,new@1\n")
-  for number in 0..rng.between(2, 5) {
-    text.add("machine m{number} disk={rng.between(20, 45)}MB link=80Mbps\n")
-    if rng.chance(0.2) {
-      text.add("unplug m{number} at={rng.between(70, 130)}s for=40s\n")
-    }
-  }
-
-  for number in 0..rng.between(4, 8) {
-    limit = if rng.chance(0.1) { "0s" } else { "10m" }
-    text.add("view early{number} needs=old@{rng.below(2)} takes=10s limit=0s\n")
-    text.add(
-      "view new{number} needs=new@{rng.below(2)} takes=1m limit={limit} at={rng.between(100, 102)}s\n"
-    )
-  }
-
-  for number in 0..2 {
-    text.add("view late{number} needs=old@{number} takes=10s limit=10m at=4m\n")
-  }
-
-  text.add("network loss={rng.below(3) * 20}% delay=1ms..{1 << rng.below(12)}ms\n")
-  text
-}
 
 // `held` is how many bytes of each file are on the disk, and `job` is the view that it was given.
 // `guarded` has the files that it was then known to have, and so mustn't clear the last copy of.

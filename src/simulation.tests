@@ -2,6 +2,7 @@ import ./audit
 import ./events { Withdrawal }
 import ./office_file
 import ./protocol { Transfer }
+import ./random_office
 
 // Copying the tower takes 100s, and a few more for the messages.
 const two_machines = """
@@ -266,37 +267,37 @@ fn audit_run(text: Str, seed: Int, is_reliable: Bool) {
 }
 
 test "every rule holds in a random office" (seed: u32) {
-  audit_run(audit.random_office(seed, true), seed, true)
+  audit_run(random_office.crowded(seed, true), seed, true)
 }
 
 test "every rule holds when views are listed project by project" (seed: u32) {
-  audit_run(audit.random_evening(seed), seed, true)
+  audit_run(random_office.evening(seed), seed, true)
 }
 
 test "every rule holds while messages are lost and machines disappear" (seed: u32) {
-  audit_run(audit.random_office(seed, false), seed, false)
+  audit_run(random_office.crowded(seed, false), seed, false)
 }
 
 test "every rule holds when copies outlive their originals" (seed: u32) {
-  audit_run(audit.random_shortage(seed), seed, false)
+  audit_run(random_office.shortage(seed), seed, false)
 }
 
 // In the last office, a copy is cleared before the dispatcher has heard that it's whole.
 test "every rule holds in enough shortages to meet the rare cases" {
   set_time_limit(120s)
   for seed in List.filled_by(300, at => at) + [2_764_472_321] {
-    audit_run(audit.random_shortage(seed), seed, false)
+    audit_run(random_office.shortage(seed), seed, false)
   }
 }
 
 // Few offices have a view that reaches its limit while it waits for a late machine.
 test "every rule holds in enough offices to meet the rare cases" {
   set_time_limit(120s)
-  for seed in 0..1500 { audit_run(audit.random_office(seed, false), seed, false) }
+  for seed in 0..1500 { audit_run(random_office.crowded(seed, false), seed, false) }
 }
 
 test "a seed always gives the same run" {
-  text = audit.random_office(7, false)
+  text = random_office.crowded(7, false)
   expect run_office([text], 1) == run_office([text], 1)
   expect run_office([text], 1) != run_office([text], 2)
 }
