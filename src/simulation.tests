@@ -238,28 +238,22 @@ test "two views that are placed together don't each clear one of a file's last t
   expect result.finishes[3] == "late right 660"
 }
 
-// Read from the statuses themselves, and not through the dispatcher's own questions about them.
-fn World.known(self) -> audit.Known {
-  @dispatcher.roster.peers.map(peer => {
-    if not peer.is_present { return Set<Asset>() }
-    whole = peer.status.copies.keys().filter(asset => peer.status.copies[asset] == asset.size)
-    Set.of(peer.machine.originals.keys() + whole)
-  })
+// The message that the next step delivers, if that's what it does.
+fn World.arriving(self) -> Envelope? {
+  if @agenda.peek()?.happening is some(:deliver(envelope)) { envelope } else { none }
 }
 
 // Every node acts at once here, so this is where their rules are checked against each other.
 fn audit_run(text: Str, seed: Int, is_reliable: Bool) {
   plan = office_file.parse(text)
   var world = World(plan, seed), auditor = audit.Auditor(plan)
-  while world.step(24h) is some(recorded) {
-    for event in recorded { auditor.observe(world.now, event, () => world.known()) }
-    auditor.check_limits(world.now, asset => {
-      if is_reliable {
-        return plan.machines.any(machine => machine.originals.has(asset))
-      }
+  loop {
+    delivered = world.arriving()
+    recorded = world.step(24h) else break
+    auditor.check_step(world.now, delivered, recorded)
 
-      world.dispatcher.roster.peers.any(peer => peer.can_serve(asset))
-    })
+    // No machine of a reliable office is ever out of reach, so every original is a source.
+    if is_reliable { expect not recorded.any(event => event is :went_silent(_)) }
   }
 
   expect world.is_settled

@@ -1,0 +1,114 @@
+// The auditor's own record of all that the dispatcher can know: the statuses that the network has
+// delivered to it, and the decisions that it has announced. It calls none of the dispatcher's code.
+import ./events { Event }
+import ./office { Asset, MachineId, Office, ViewId }
+import ./protocol { Status }
+
+// `status` is the newest one that has arrived, and `job` is the view that the machine was given.
+pub data Heard {
+  status: Status = Status { number: 0, order_number: 0, work: :idle, copies: Map() },
+  heard_at: Duration = 0s,
+  is_silent: Bool = false,
+  job: ViewId? = none,
+}
+
+pub data Hearsay { plan: Office, machines: List<Heard>, finished: Set<ViewId> = Set() }
+
+pub fn Hearsay.new(plan: Office) -> Hearsay {
+  Hearsay { plan, machines: plan.machines.map(_ => Heard {}) }
+}
+
+pub fn Hearsay.hear(edit self, now: Duration, from: MachineId, status: Status) {
+  edit heard = @machines[Int(from)]
+  if status.number > heard.status.number {
+    heard.status = status
+    heard.heard_at = now
+  }
+}
+
+// When the machine is to be taken for gone, unless it's heard from first.
+fn Hearsay.given_up_at(self, id: MachineId) -> Duration {
+  @machines[Int(id)].heard_at + 20s + @plan.conditions.max_delay
+}
+
+pub fn Hearsay.observe(edit self, now: Duration, event: Event) {
+  match event {
+    :placed(view, offer, _) => @machines[Int(offer.machine)].job = view
+    :withdrawn(_, id, why) => if why is not :silence { @machines[Int(id)].job = none }
+    :finished(view, _) => {
+      @finished.add(view)
+      for edit heard in @machines {
+        if heard.job == view { heard.job = none }
+      }
+    }
+    :went_silent(id) => {
+      expect not @machines[Int(id)].is_silent and now == @given_up_at(id)
+      @machines[Int(id)].is_silent = true
+    }
+    :came_back(id) => {
+      expect @machines[Int(id)].is_silent and now == @machines[Int(id)].heard_at
+      @machines[Int(id)].is_silent = false
+    }
+    else => {}
+  }
+}
+
+// The dispatcher can neither ignore a machine that it hears from, nor count on one that it doesn't.
+pub fn Hearsay.check_silence(self, now: Duration) {
+  for at, heard in @machines {
+    given_up_at = @given_up_at(MachineId(at))
+    expect if heard.is_silent { now >= given_up_at } else { now <= given_up_at }
+  }
+}
+
+pub fn Hearsay.is_idle(self, id: MachineId) -> Bool {
+  @machines[Int(id)].job is none and not @machines[Int(id)].is_silent
+}
+
+// Whether the machine is within reach, and is known to have all of this file.
+pub fn Hearsay.has(self, id: MachineId, asset: Asset) -> Bool {
+  heard = @machines[Int(id)]
+  not heard.is_silent
+    and (@plan.machines[Int(id)].originals.has(asset)
+      or heard.status.copies.get(asset) == asset.size)
+}
+
+pub fn Hearsay.is_reachable(self, asset: Asset) -> Bool {
+  @plan.machine_ids().any(id => @has(id, asset))
+}
+
+pub fn Hearsay.fits(self, id: MachineId, view: ViewId) -> Bool {
+  files = Set.of(@plan.machines[Int(id)].originals.keys() + @plan.views[Int(view)].needs)
+  files.keys().sum(asset => Int(asset.size)) <= @plan.machines[Int(id)].disk_size
+}
+
+pub fn Hearsay.deadline(self, view: ViewId) -> Duration {
+  @plan.views[Int(view)].submitted + @plan.views[Int(view)].waiting_limit
+}
+
+// The views that are submitted and unfinished, and that no machine within reach has been given.
+pub fn Hearsay.queued(self, now: Duration) -> List<ViewId> {
+  @plan.view_ids().filter(id => {
+    @plan.views[Int(id)].submitted <= now
+      and not @finished.has(id)
+      and not @machines.any(heard => heard.job == id and not heard.is_silent)
+  })
+}
+
+// The idle machines that are known to have all of the view's files.
+pub fn Hearsay.homes(self, view: ViewId) -> List<MachineId> {
+  @plan.machine_ids().filter(id => {
+    @is_idle(id) and @plan.views[Int(view)].needs.all(asset => @has(id, asset))
+  })
+}
+
+// The view's place in the order of choosing, given the machines that are idle at this point.
+pub fn Hearsay.turn(self, now: Duration, view: ViewId) -> (Int, Duration, Int, Duration, Int) {
+  submitted = @plan.views[Int(view)].submitted
+  is_ready = not @homes(view).is_empty()
+  if @deadline(view) <= now {
+    (1, @deadline(view), if is_ready { 0 } else { 1 }, submitted, Int(view))
+  } else {
+    (if is_ready { 2 } else { 3 }, 0s, 0, submitted, Int(view))
+  }
+}
