@@ -1,17 +1,20 @@
 // Checks a run against the rules in NOTES.md. The auditor keeps its own picture of every machine,
 // from the events and the messages alone, and calls none of the nodes' code. The dispatcher can act
 // only on what it has heard, so its decisions are judged by that.
-import ./events { Event }
+import ./events { Event, Receipt }
 import ./hearsay { Hearsay }
 import ./office { Asset, MachineId, Office, ViewId }
-import ./protocol { Envelope }
+import ./protocol { Envelope, Piece }
 
-// `held` is how many bytes of each file are on the disk. `guarded` has the files that it was known
-// to have when it was given its view, and so mustn't clear the last copy of.
+// `held` is how many bytes of each file are on the disk, and `job` is the view in the newest order
+// that has reached it. `guarded` has the files that it was known to have when it was given its
+// view, and so mustn't clear the last copy of.
 type Seen {
   held: Map<Asset, Int>,
   running: (ViewId, Duration)? = none,
   copied: Int = 0,
+  order_number: Int = 0,
+  job: ViewId? = none,
   is_off: Bool = false,
   guarded: Set<Asset> = Set(),
 }
@@ -31,24 +34,81 @@ pub fn Auditor.new(plan: Office) -> Auditor {
   Auditor { plan, machines, heard: Hearsay(plan) }
 }
 
-// Checks one step of a run: the message that arrived, if any, and what its node then recorded.
-pub fn Auditor.check_step(edit self, now: Duration, delivered: Envelope?, recorded: [Event]) {
-  if delivered is some(Envelope { from: :station(id), message: :status(status), .. }) {
-    @heard.hear(now, id, status)
+// One step of a run: the message that arrived, if any, what its node then recorded, and the
+// messages that it sent and that the network will deliver.
+pub data Step { now: Duration, delivered: Envelope?, recorded: List<Event>, sent: List<Envelope> }
+
+pub fn Auditor.check_step(edit self, step: Step) {
+  if step.delivered is some(envelope) { @note_delivery(step.now, envelope) }
+  for event in step.recorded {
+    if event is :received(id, receipt) { @check_receipt(id, receipt, step.delivered) }
+    @observe(step.now, event)
+    @heard.observe(step.now, event)
   }
 
-  for event in recorded {
-    @observe(now, event)
-    @heard.observe(now, event)
+  for envelope in step.sent { @check_sending(envelope, step.delivered) }
+  @heard.check_silence(step.now)
+  @check_limits(step.now)
+}
+
+fn Auditor.note_delivery(edit self, now: Duration, envelope: Envelope) {
+  for outage in @plan.outages {
+    if outage.from <= now and not (outage.until is some(until) and until <= now) {
+      expect not [envelope.from, envelope.to].has(:station(outage.machine))
+    }
   }
 
-  @heard.check_silence(now)
-  @check_limits(now)
+  match envelope {
+    Envelope { from: :station(id), message: :status(status), .. } => @heard.hear(now, id, status)
+    Envelope { to: :station(id), message: :order(order), .. } => {
+      edit seen = @machines[Int(id)]
+      if order.number > seen.order_number {
+        seen.order_number = order.number
+        seen.job = order.job?.view
+      }
+    }
+    else => {}
+  }
 }
 
-fn Auditor.has(self, id: MachineId, asset: Asset) -> Bool {
-  @machines[Int(id)].held.get(asset) == asset.size
+// What's stored is the piece that has just arrived, and it continues the copy.
+fn Auditor.check_receipt(self, id: MachineId, receipt: Receipt, delivered: Envelope?) {
+  offset = @received(id, receipt.asset)
+  piece = Piece { asset: receipt.asset, offset, length: receipt.bytes }
+  expect delivered
+    == Envelope { from: :station(receipt.source), to: :station(id), message: :piece(piece) }
+  expect receipt.view == @machines[Int(id)].job
+  expect receipt.is_last == (offset + receipt.bytes == receipt.asset.size)
 }
+
+fn Auditor.check_sending(self, envelope: Envelope, delivered: Envelope?) {
+  match envelope {
+    // A piece answers a request, and comes from a machine that has the whole file.
+    Envelope { from: :station(id), to, message: :piece(piece) } => {
+      expect delivered == Envelope { from: to, to: :station(id), message: :request(piece) }
+      expect @has(id, piece.asset) and piece.offset + piece.length <= piece.asset.size
+    }
+    Envelope { from: :station(id), message: :status(status), .. } => @check_disk(id, status.copies)
+    Envelope { message: :order(order), .. } => if order.job is some(job) {
+      view = @plan.views[Int(job.view)]
+      expect job.needs == view.needs and job.render_time == view.render_time
+    }
+    else => {}
+  }
+}
+
+// The events have told of every byte that came to this disk or left it.
+pub fn Auditor.check_disk(self, id: MachineId, copies: Map<Asset, Size>) {
+  originals = @plan.machines[Int(id)].originals
+  expect copies.all((asset, bytes) => bytes == @received(id, asset))
+  expect @machines[Int(id)].held.all((asset, _) => copies.has(asset) != originals.has(asset))
+}
+
+fn Auditor.received(self, id: MachineId, asset: Asset) -> Int {
+  @machines[Int(id)].held.get(asset) else 0
+}
+
+fn Auditor.has(self, id: MachineId, asset: Asset) -> Bool { @received(id, asset) == asset.size }
 
 // Whether an unfinished view needs this file, and only this machine has it, of those within reach.
 fn Auditor.is_last_wanted_copy(self, machine: MachineId, asset: Asset) -> Bool {
@@ -69,7 +129,7 @@ fn Auditor.observe(edit self, now: Duration, event: Event) {
   match event {
     :started(id, view) => {
       expect @plan.views[Int(view)].needs.all(asset => @has(id, asset))
-      expect now >= @plan.views[Int(view)].submitted
+      expect now >= @plan.views[Int(view)].submitted and view == @machines[Int(id)].job
       expect @machines[Int(id)].running is none and not @machines[Int(id)].is_off
       @machines[Int(id)].running = (view, now)
     }

@@ -238,22 +238,33 @@ test "two views that are placed together don't each clear one of a file's last t
   expect result.finishes[3] == "late right 660"
 }
 
-// The message that the next step delivers, if that's what it does.
-fn World.arriving(self) -> Envelope? {
-  if @agenda.peek()?.happening is some(:deliver(envelope)) { envelope } else { none }
+// Takes a step, and reads from the agenda which messages came and went in it.
+fn World.watch_step(edit self) -> audit.Step? {
+  next = @agenda.peek()?.happening
+  delivered: Envelope? = if next is some(:deliver(envelope)) { envelope } else { none }
+  turns = @turns
+  recorded = try @step(24h)
+  sent = @agenda.unordered().filter_map(entry => {
+    if entry.turn > turns and entry.happening is :deliver(envelope) { envelope } else { none }
+  })
+
+  audit.Step { now: @now, delivered, recorded, sent }
 }
 
 // Every node acts at once here, so this is where their rules are checked against each other.
 fn audit_run(text: Str, seed: Int, is_reliable: Bool) {
   plan = office_file.parse(text)
   var world = World(plan, seed), auditor = audit.Auditor(plan)
-  loop {
-    delivered = world.arriving()
-    recorded = world.step(24h) else break
-    auditor.check_step(world.now, delivered, recorded)
+  while world.watch_step() is some(step) {
+    auditor.check_step(step)
+    if step.delivered?.to is some(:station(id)) {
+      auditor.check_disk(id, world.stations[Int(id)].disk.copies)
+    }
 
     // No machine of a reliable office is ever out of reach, so every original is a source.
-    if is_reliable { expect not recorded.any(event => event is :went_silent(_)) }
+    if is_reliable {
+      expect not step.recorded.any(event => event is :went_silent(_))
+    }
   }
 
   expect world.is_settled
