@@ -5,6 +5,7 @@ import ./events { Event, Receipt }
 import ./hearsay { Hearsay }
 import ./office { Asset, MachineId, Office, ViewId }
 import ./protocol { Envelope, Piece }
+import ./reasons { Reasons }
 
 // `held` is how many bytes of each file are on the disk, and `job` is the view in the newest order
 // that has reached it. `guarded` has the files that it was known to have when it was given its
@@ -23,6 +24,7 @@ pub type Auditor {
   plan: Office,
   machines: List<Seen>,
   heard: Hearsay,
+  reasons: Reasons,
   drawn: List<(ViewId, MachineId, Duration, Duration)> = [],
 }
 
@@ -31,7 +33,7 @@ pub fn Auditor.new(plan: Office) -> Auditor {
     held: Map.of(machine.originals.keys(), asset => (asset, Int(asset.size))),
   })
 
-  Auditor { plan, machines, heard: Hearsay(plan) }
+  Auditor { plan, machines, heard: Hearsay(plan), reasons: Reasons() }
 }
 
 // One step of a run: the message that arrived, if any, what its node then recorded, and the
@@ -43,9 +45,11 @@ pub fn Auditor.check_step(edit self, step: Step) {
   for event in step.recorded {
     if event is :received(id, receipt) { @check_receipt(id, receipt, step.delivered) }
     @observe(step.now, event)
+    @reasons.observe(@heard, step.now, event)
     @heard.observe(step.now, event)
   }
 
+  @reasons.end_round(@heard, step.now)
   for envelope in step.sent { @check_sending(envelope, step.delivered) }
   @heard.check_silence(step.now)
   @check_limits(step.now)
@@ -216,8 +220,7 @@ fn Auditor.has_sources(self, view: ViewId) -> Bool {
 // No view is past its limit while an idle machine could take it.
 fn Auditor.check_limits(self, now: Duration) {
   for view in @heard.queued(now) {
-    if now <= @heard.deadline(view) { continue }
-    if @plan.machine_ids().any(id => @heard.is_idle(id) and @heard.fits(id, view)) {
+    if now > @heard.deadline(view) and not @heard.idle_with_room(view).is_empty() {
       expect not @has_sources(view)
     }
   }

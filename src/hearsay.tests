@@ -2,14 +2,16 @@
 // delivered to it, and the decisions that it has announced. It calls none of the dispatcher's code.
 import ./events { Event }
 import ./office { Asset, MachineId, Office, ViewId }
-import ./protocol { Status }
+import ./protocol { Status, Transfer }
 
-// `status` is the newest one that has arrived, and `job` is the view that the machine was given.
+// `status` is the newest one that has arrived, `job` is the view that the machine was given, and
+// `transfer` is what it was last told to copy for that view.
 pub data Heard {
   status: Status = Status { number: 0, order_number: 0, work: :idle, copies: Map() },
   heard_at: Duration = 0s,
   is_silent: Bool = false,
   job: ViewId? = none,
+  transfer: Transfer? = none,
 }
 
 pub data Hearsay { plan: Office, machines: List<Heard>, finished: Set<ViewId> = Set() }
@@ -33,7 +35,11 @@ fn Hearsay.given_up_at(self, id: MachineId) -> Duration {
 
 pub fn Hearsay.observe(edit self, now: Duration, event: Event) {
   match event {
-    :placed(view, offer, _) => @machines[Int(offer.machine)].job = view
+    :placed(view, offer, _) => {
+      @machines[Int(offer.machine)].job = view
+      @machines[Int(offer.machine)].transfer = none
+    }
+    :arranged(id, transfer) => @machines[Int(id)].transfer = transfer
     :withdrawn(_, id, why) => if why is not :silence { @machines[Int(id)].job = none }
     :finished(view, _) => {
       @finished.add(view)
@@ -77,9 +83,25 @@ pub fn Hearsay.is_reachable(self, asset: Asset) -> Bool {
   @plan.machine_ids().any(id => @has(id, asset))
 }
 
-pub fn Hearsay.fits(self, id: MachineId, view: ViewId) -> Bool {
-  files = Set.of(@plan.machines[Int(id)].originals.keys() + @plan.views[Int(view)].needs)
-  files.keys().sum(asset => Int(asset.size)) <= @plan.machines[Int(id)].disk_size
+// The machine that this one is copying from, if any.
+pub fn Hearsay.source(self, id: MachineId) -> MachineId? {
+  heard = @machines[Int(id)]
+  transfer = try heard.transfer
+  if heard.is_silent or heard.job is none or @has(id, transfer.asset) { return none }
+  transfer.source
+}
+
+pub fn Hearsay.needs(self, view: ViewId) -> List<Asset> { @plan.views[Int(view)].needs }
+
+pub fn Hearsay.has_room(self, id: MachineId, files: [Asset]) -> Bool {
+  machine = @plan.machines[Int(id)]
+  machine.originals.union(Set.of(files)).keys().sum(asset => Int(asset.size)) <= machine.disk_size
+}
+
+pub fn Hearsay.fits(self, id: MachineId, view: ViewId) -> Bool { @has_room(id, @needs(view)) }
+
+pub fn Hearsay.idle_with_room(self, view: ViewId) -> List<MachineId> {
+  @plan.machine_ids().filter(id => @is_idle(id) and @fits(id, view))
 }
 
 pub fn Hearsay.deadline(self, view: ViewId) -> Duration {
@@ -97,9 +119,7 @@ pub fn Hearsay.queued(self, now: Duration) -> List<ViewId> {
 
 // The idle machines that are known to have all of the view's files.
 pub fn Hearsay.homes(self, view: ViewId) -> List<MachineId> {
-  @plan.machine_ids().filter(id => {
-    @is_idle(id) and @plan.views[Int(view)].needs.all(asset => @has(id, asset))
-  })
+  @plan.machine_ids().filter(id => { @is_idle(id) and @needs(view).all(asset => @has(id, asset)) })
 }
 
 // The view's place in the order of choosing, given the machines that are idle at this point.

@@ -1,0 +1,226 @@
+// The part of the auditor that checks the dispatcher's reasons. It works out every estimate afresh,
+// from NOTES.md and from what the dispatcher has heard.
+import ./events { Event, Withdrawal }
+import ./hearsay { Hearsay }
+import ./office { Asset, MachineId, ViewId }
+import ./placement { Offer, Reason }
+
+// When a busy machine should have finished its own view and those that wait for it, and the files
+// that they'll have brought.
+type Line { free_in: Duration, files: List<Asset> }
+
+// A reason to wait is given only once, so `holdups` has each queued view's latest. `lines` and
+// `passed`, the views that have had their turn, last for one round of choosing.
+pub type Reasons {
+  holdups: Map<ViewId, Event> = Map(),
+  lines: Map<MachineId, Line> = Map(),
+  passed: Set<ViewId> = Set(),
+}
+
+pub fn Reasons.new() -> Reasons { Reasons {} }
+
+// `heard` doesn't include this event yet.
+pub fn Reasons.observe(edit self, heard: Hearsay, now: Duration, event: Event) {
+  match event {
+    :placed(view, offer, reason) => {
+      @begin_turn(heard, now, view)
+      @check_placement(heard, now, view, offer, reason)
+      _ = @holdups.swap_remove(view)
+    }
+    :waits(view, busy, idle) => {
+      @begin_turn(heard, now, view)
+      check_idle_offer(heard, view, idle)
+      expect @busy_offers(heard, now, view).has(busy)
+        and busy.free_in + busy.copy_time < idle.copy_time
+      @holdups[view] = event
+      @check_holdup(heard, now, view)
+    }
+    :blocked(view, _) | :held_back(view, _) => {
+      @begin_turn(heard, now, view)
+      if event is :held_back(_, id) { expect heard.is_idle(id) and heard.fits(id, view) }
+      @holdups[view] = event
+      @check_holdup(heard, now, view)
+    }
+    :withdrawn(view, id, why) => check_withdrawal(heard, now, view, id, why)
+    :arranged(id, transfer) => {
+      view = heard.machines[Int(id)].job else panic("a machine copies only for a view")
+      expect heard.needs(view).has(transfer.asset) and not heard.has(id, transfer.asset)
+      expect heard.has(transfer.source, transfer.asset)
+    }
+    else => {}
+  }
+}
+
+// Ends the round of choosing, if there was one.
+pub fn Reasons.end_round(edit self, heard: Hearsay, now: Duration) {
+  if @passed.is_empty() { return }
+  @pass_over(heard, now, heard.queued(now))
+  @lines.clear()
+  @passed.clear()
+}
+
+fn Reasons.begin_turn(edit self, heard: Hearsay, now: Duration, view: ViewId) {
+  turn = heard.turn(now, view)
+  @pass_over(heard, now, heard.queued(now).filter(other => heard.turn(now, other) < turn))
+  expect not @passed.has(view)
+  @passed.add(view)
+}
+
+// Nothing new was said of these views. So each fits no idle machine, or its last reason still
+// holds.
+fn Reasons.pass_over(edit self, heard: Hearsay, now: Duration, views: [ViewId]) {
+  for view in views.sorted_by(view => heard.turn(now, view)) {
+    if @passed.has(view) { continue }
+    @passed.add(view)
+    if not heard.idle_with_room(view).is_empty() { @check_holdup(heard, now, view) }
+  }
+}
+
+fn Reasons.check_holdup(edit self, heard: Hearsay, now: Duration, view: ViewId) {
+  match @holdups.get(view) {
+    some(:blocked(_, asset)) =>
+      expect heard.needs(view).has(asset) and not heard.is_reachable(asset)
+    some(:held_back(_, _)) => expect now < heard.deadline(view) and safe_offers(heard, view) == []
+    some(:waits(_, busy, _)) => {
+      in_time =
+        @busy_offers(heard, now, view).filter(offer => now + offer.free_in < heard.deadline(view))
+      awaited = in_time.min_by(starts_in) else panic("no machine is due within the limit")
+      expect awaited.machine == busy.machine
+      expect safe_offers(heard, view).all(idle => starts_in(awaited) < idle.copy_time)
+      edit line = @lines[awaited.machine]
+      line.free_in = starts_in(awaited) + heard.plan.views[Int(view)].render_time
+      line.files.extend(heard.needs(view))
+    }
+    else => panic("a view stays queued beside an idle machine, and no reason was given")
+  }
+}
+
+fn Reasons.check_placement(
+  edit self,
+  heard: Hearsay,
+  now: Duration,
+  view: ViewId,
+  chosen: Offer,
+  reason: Reason,
+) {
+  check_idle_offer(heard, view, chosen)
+  busy = @busy_offers(heard, now, view)
+  deadline = heard.deadline(view)
+  expect busy.all(offer => now + offer.free_in >= deadline or starts_in(offer) >= chosen.copy_time)
+
+  expect (reason is :has_files) == (chosen.bytes == 0)
+  expect (reason is :limit_passed) == (chosen.bytes > 0 and now >= deadline)
+  match reason {
+    :has_files | :limit_passed => {}
+    :nothing_to_wait_for => expect busy == []
+    :quicker_than(rival) => {
+      expect rival == busy.min_by(starts_in) and chosen.copy_time <= starts_in(rival)
+    }
+    :would_outlast_limit(rival) => {
+      expect rival == busy.min_by(starts_in) and starts_in(rival) < chosen.copy_time
+      expect now + rival.free_in >= deadline
+    }
+  }
+}
+
+// The figures are right, and no machine that was free to take the view has a shorter copy, or an
+// equal one and an earlier place in the list.
+fn check_idle_offer(heard: Hearsay, view: ViewId, offer: Offer) {
+  expect heard.idle_with_room(view).has(offer.machine)
+  expect offer == estimate(heard, offer.machine, heard.needs(view), 0s)
+  for other in safe_offers(heard, view) {
+    expect (offer.copy_time, Int(offer.machine)) <= (other.copy_time, Int(other.machine))
+  }
+}
+
+fn check_withdrawal(heard: Hearsay, now: Duration, view: ViewId, id: MachineId, why: Withdrawal) {
+  expect heard.machines[Int(id)].job == view
+  expect heard.machines[Int(id)].is_silent == (why is :silence)
+  match why {
+    :silence => {}
+    :restart => expect heard.machines[Int(id)].status.work is :idle
+      and heard.plan.outages.any(
+        cut => cut.machine == id and cut.kind is :switched_off and cut.from < now
+      )
+    :no_source(asset) => expect heard.needs(view).has(asset) and not heard.is_reachable(asset)
+    :overtaken_by(winner) => {
+      expect winner != id and heard.machines[Int(winner)].job == view
+      expect not heard.machines[Int(winner)].is_silent
+
+      // Between two that are still copying, it turns on transfers that are about to be rearranged.
+      if [id, winner].any(machine => heard.needs(view).all(asset => heard.has(machine, asset))) {
+        expect free_in(heard, now, winner) <= free_in(heard, now, id)
+      }
+    }
+  }
+}
+
+fn starts_in(offer: Offer) -> Duration { offer.free_in + offer.copy_time }
+
+// The idle machines that the rule on last copies can't exclude, since they have room for every copy
+// whose original is out of reach.
+fn safe_offers(heard: Hearsay, view: ViewId) -> List<Offer> {
+  heard.idle_with_room(view).filter_map(id => {
+    orphans = heard.machines[Int(id)].status.copies.keys().filter(asset => {
+      heard.has(id, asset) and not heard.plan.machine_ids().any(other => {
+        heard.has(other, asset) and heard.plan.machines[Int(other)].originals.has(asset)
+      })
+    })
+
+    if not heard.has_room(id, heard.needs(view) + orphans) { return none }
+    estimate(heard, id, heard.needs(view), 0s)
+  })
+}
+
+fn Reasons.busy_offers(edit self, heard: Hearsay, now: Duration, view: ViewId) -> List<Offer> {
+  var offers = List<Offer>()
+  for id in heard.plan.machine_ids() {
+    job = heard.machines[Int(id)].job else continue
+    if heard.machines[Int(id)].is_silent or not heard.fits(id, view) { continue }
+    if not @lines.has(id) {
+      @lines[id] = Line { free_in: free_in(heard, now, id), files: heard.needs(job) }
+    }
+
+    line = @lines[id]
+    files = heard.needs(view).filter(asset => not line.files.has(asset))
+    offers.push(estimate(heard, id, files, line.free_in))
+  }
+
+  offers
+}
+
+fn free_in(heard: Hearsay, now: Duration, id: MachineId) -> Duration {
+  view = heard.machines[Int(id)].job else panic("the machine isn't busy")
+  render_time = heard.plan.views[Int(view)].render_time
+  if heard.machines[Int(id)].status.work is :rendering(drawing, started) and drawing == view {
+    return max(started + render_time - now, 0s)
+  }
+
+  estimate(heard, id, heard.needs(view), 0s, except: id).copy_time + render_time
+}
+
+// Each file comes from the source with the most speed to spare. A source's link is shared evenly
+// with the machines that copy from it already, `except` one.
+fn estimate(
+  heard: Hearsay,
+  id: MachineId,
+  files: [Asset],
+  wait: Duration,
+  except: MachineId? = none,
+) -> Offer {
+  ids = heard.plan.machine_ids()
+  var bytes = 0, milliseconds = 0
+  for asset in files.filter(asset => not heard.has(id, asset)) {
+    shares = ids.filter(source => heard.has(source, asset)).map(source => {
+      others = ids.count(other => other != except and heard.source(other) == source)
+      heard.plan.machines[Int(source)].link.ceil_div(others + 1)
+    })
+
+    speed = min(shares.max() else panic("no source"), heard.plan.machines[Int(id)].link)
+    lacking = asset.size - (heard.machines[Int(id)].status.copies.get(asset) else 0)
+    bytes += lacking
+    milliseconds += (lacking * 1000).ceil_div(speed)
+  }
+
+  Offer { machine: id, free_in: wait, bytes, copy_time: milliseconds * 1ms }
+}
