@@ -36,6 +36,9 @@ None.
   unfinished view needs. It takes one only when it's overdue and no other idle machine has room.
   This goes by what the dispatcher has heard, less the copies that earlier views were sent to clear,
   even at the same instant.
+- A copy that a machine has been sent to clear doesn't make a view ready there or shorten its
+  estimate, until the machine says what it kept. A reason gives what the dispatcher had heard and
+  ordered by then, so the bytes that are really copied can differ.
 - A view's own machine keeps its files from the time that copying begins, but its sources are bound
   only by that rule on last copies. So an overdue view can clear the last copy of a file whose
   original is gone, and strand another view.

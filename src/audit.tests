@@ -36,8 +36,7 @@ pub fn Auditor.new(plan: Office) -> Auditor {
   Auditor { plan, machines, heard: Hearsay(plan), reasons: Reasons() }
 }
 
-// One step of a run: the message that arrived, if any, what its node then recorded, and the
-// messages that it sent and that the network will deliver.
+// One step of a run: the message that arrived, if any, and what its node then recorded and sent.
 pub data Step { now: Duration, delivered: Envelope?, recorded: List<Event>, sent: List<Envelope> }
 
 pub fn Auditor.check_step(edit self, step: Step) {
@@ -50,7 +49,13 @@ pub fn Auditor.check_step(edit self, step: Step) {
   }
 
   @reasons.end_round(@heard, step.now)
-  for envelope in step.sent { @check_sending(envelope, step.delivered) }
+  for envelope in step.sent {
+    @check_sending(envelope, step.delivered)
+    if envelope is Envelope { to: :station(id), message: :order(order), .. } {
+      @heard.note_order(id, order)
+    }
+  }
+
   @heard.check_silence(step.now)
   @check_limits(step.now)
 }
@@ -118,9 +123,7 @@ fn Auditor.has(self, id: MachineId, asset: Asset) -> Bool { @received(id, asset)
 fn Auditor.is_last_wanted_copy(self, machine: MachineId, asset: Asset) -> Bool {
   holders =
     @plan.machine_ids().filter(id => @has(id, asset) and not @heard.machines[Int(id)].is_silent)
-  holders == [machine]
-    and @plan.view_ids()
-      .any(id => not @heard.finished.has(id) and @plan.views[Int(id)].needs.has(asset))
+  holders == [machine] and @heard.is_wanted(asset)
 }
 
 // An overdue view may clear any copy, and a machine that falls silent takes its own out of reach.
@@ -163,8 +166,9 @@ fn Auditor.observe(edit self, now: Duration, event: Event) {
       @drawn.push((view, id, started, now))
     }
     :dropped(id, _) => @machines[Int(id)].running = none
-    :placed(view, offer, _) => {
+    :placed(view, offer, reason) => {
       id = offer.machine
+      if reason is :has_files { @check_files_are_there(view, id) }
       @check_copying(now, view, id)
       @check_turn(now, view, id)
       expect @heard.queued(now).has(view) and @heard.is_idle(id) and @heard.fits(id, view)
@@ -186,6 +190,13 @@ fn Auditor.observe(edit self, now: Duration, event: Event) {
     :waits(_, _, _) | :blocked(_, _) | :held_back(_, _) | :arranged(_, _) => {}
     :withdrawn(_, _, _) | :came_back(_) => {}
   }
+}
+
+// This is held to the real disk. The dispatcher can foresee what one unconfirmed view will have
+// cleared there, but not what several will, since any of their orders may have been lost.
+fn Auditor.check_files_are_there(self, view: ViewId, id: MachineId) {
+  if @heard.machines[Int(id)].unconfirmed > 1 { return }
+  expect @heard.needs(view).all(asset => @has(id, asset))
 }
 
 // A view copies onto a machine that a queued view is ready to use only if it's overdue, and its

@@ -243,10 +243,10 @@ fn Dispatcher.urgency(self, id: ViewId, now: Duration) -> (Int, Duration) {
   if deadline <= now { (0, deadline) } else { (1, 0s) }
 }
 
-// Whether one of these machines has all of the view's files.
+// Whether one of these machines has all of the view's files, and hasn't been sent to clear any.
 fn Dispatcher.is_ready(self, id: ViewId, idle: [MachineId]) -> Bool {
   needs = @plan.view(id).needs
-  idle.any(machine => needs.all(asset => @roster.peer(machine).can_serve(asset)))
+  idle.any(machine => needs.all(asset => @roster.peer(machine).will_keep(asset)))
 }
 
 // Places the view on one of the `idle` machines and removes that from the list, or lets it wait.

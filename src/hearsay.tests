@@ -2,16 +2,21 @@
 // delivered to it, and the decisions that it has announced. It calls none of the dispatcher's code.
 import ./events { Event }
 import ./office { Asset, MachineId, Office, ViewId }
-import ./protocol { Status, Transfer }
+import ./protocol { Order, Status, Transfer }
 
 // `status` is the newest one that has arrived, `job` is the view that the machine was given, and
-// `transfer` is what it was last told to copy for that view.
+// `transfer` is what it was last told to copy for that view. `unconfirmed` counts the views that
+// it has been given since it last confirmed its newest order, and `clearing` has the wanted copies
+// that they leave no room for.
 pub data Heard {
   status: Status = Status { number: 0, order_number: 0, work: :idle, copies: Map() },
   heard_at: Duration = 0s,
   is_silent: Bool = false,
   job: ViewId? = none,
   transfer: Transfer? = none,
+  order_number: Int = 0,
+  unconfirmed: Int = 0,
+  clearing: Set<Asset> = Set(),
 }
 
 pub data Hearsay { plan: Office, machines: List<Heard>, finished: Set<ViewId> = Set() }
@@ -22,10 +27,19 @@ pub fn Hearsay.new(plan: Office) -> Hearsay {
 
 pub fn Hearsay.hear(edit self, now: Duration, from: MachineId, status: Status) {
   edit heard = @machines[Int(from)]
-  if status.number > heard.status.number {
-    heard.status = status
-    heard.heard_at = now
+  if status.number <= heard.status.number { return }
+  heard.status = status
+  heard.heard_at = now
+  if status.order_number == heard.order_number {
+    heard.unconfirmed = 0
+    heard.clearing.clear()
   }
+}
+
+pub fn Hearsay.note_order(edit self, to: MachineId, order: Order) {
+  edit heard = @machines[Int(to)]
+  expect order.number >= heard.order_number and order.job?.view == heard.job
+  heard.order_number = order.number
 }
 
 // When the machine is to be taken for gone, unless it's heard from first.
@@ -36,8 +50,12 @@ fn Hearsay.given_up_at(self, id: MachineId) -> Duration {
 pub fn Hearsay.observe(edit self, now: Duration, event: Event) {
   match event {
     :placed(view, offer, _) => {
-      @machines[Int(offer.machine)].job = view
-      @machines[Int(offer.machine)].transfer = none
+      doomed = @to_clear(offer.machine, view)
+      edit heard = @machines[Int(offer.machine)]
+      heard.job = view
+      heard.transfer = none
+      heard.unconfirmed += 1
+      heard.clearing.extend(doomed)
     }
     :arranged(id, transfer) => @machines[Int(id)].transfer = transfer
     :withdrawn(_, id, why) => if why is not :silence { @machines[Int(id)].job = none }
@@ -77,6 +95,36 @@ pub fn Hearsay.has(self, id: MachineId, asset: Asset) -> Bool {
   not heard.is_silent
     and (@plan.machines[Int(id)].originals.has(asset)
       or heard.status.copies.get(asset) == asset.size)
+}
+
+// Whether it has all of this file, and hasn't been sent to clear it.
+pub fn Hearsay.keeps(self, id: MachineId, asset: Asset) -> Bool {
+  @has(id, asset) and not @machines[Int(id)].clearing.has(asset)
+}
+
+pub fn Hearsay.is_wanted(self, asset: Asset) -> Bool {
+  @plan.view_ids().any(view => not @finished.has(view) and @needs(view).has(asset))
+}
+
+// The machine's whole copies of wanted files that no other machine within reach is to keep.
+pub fn Hearsay.last_copies(self, id: MachineId) -> List<Asset> {
+  @machines[Int(id)].status.copies.keys().filter(asset => {
+    @has(id, asset)
+      and @is_wanted(asset)
+      and @plan.machine_ids().all(other => other == id or not @keeps(other, asset))
+  })
+}
+
+// The wanted copies that the machine has no room for beside this view's files. Last copies have the
+// first call on what room there is.
+fn Hearsay.to_clear(self, id: MachineId, view: ViewId) -> List<Asset> {
+  var kept = @needs(view), doomed = List<Asset>()
+  for asset in @last_copies(id) + @machines[Int(id)].status.copies.keys() {
+    if not @is_wanted(asset) { continue }
+    if @has_room(id, kept + [asset]) { kept.push(asset) } else { doomed.push(asset) }
+  }
+
+  doomed
 }
 
 pub fn Hearsay.is_reachable(self, asset: Asset) -> Bool {
@@ -119,7 +167,9 @@ pub fn Hearsay.queued(self, now: Duration) -> List<ViewId> {
 
 // The idle machines that are known to have all of the view's files.
 pub fn Hearsay.homes(self, view: ViewId) -> List<MachineId> {
-  @plan.machine_ids().filter(id => { @is_idle(id) and @needs(view).all(asset => @has(id, asset)) })
+  @plan.machine_ids().filter(id => {
+    @is_idle(id) and @needs(view).all(asset => @keeps(id, asset))
+  })
 }
 
 // The view's place in the order of choosing, given the machines that are idle at this point.

@@ -29,7 +29,7 @@ pub fn Reasons.observe(edit self, heard: Hearsay, now: Duration, event: Event) {
     }
     :waits(view, busy, idle) => {
       @begin_turn(heard, now, view)
-      check_idle_offer(heard, view, idle)
+      expect idle == best_idle_offer(heard, now, view)
       expect @busy_offers(heard, now, view).has(busy)
         and busy.free_in + busy.copy_time < idle.copy_time
       @holdups[view] = event
@@ -80,13 +80,14 @@ fn Reasons.check_holdup(edit self, heard: Hearsay, now: Duration, view: ViewId) 
   match @holdups.get(view) {
     some(:blocked(_, asset)) =>
       expect heard.needs(view).has(asset) and not heard.is_reachable(asset)
-    some(:held_back(_, _)) => expect now < heard.deadline(view) and safe_offers(heard, view) == []
+    some(:held_back(_, _)) =>
+      expect now < heard.deadline(view) and idle_offers(heard, now, view) == []
     some(:waits(_, busy, _)) => {
       in_time =
         @busy_offers(heard, now, view).filter(offer => now + offer.free_in < heard.deadline(view))
       awaited = in_time.min_by(starts_in) else panic("no machine is due within the limit")
       expect awaited.machine == busy.machine
-      expect safe_offers(heard, view).all(idle => starts_in(awaited) < idle.copy_time)
+      expect best_idle_offer(heard, now, view) is some(idle) and starts_in(awaited) < idle.copy_time
       edit line = @lines[awaited.machine]
       line.free_in = starts_in(awaited) + heard.plan.views[Int(view)].render_time
       line.files.extend(heard.needs(view))
@@ -103,7 +104,7 @@ fn Reasons.check_placement(
   chosen: Offer,
   reason: Reason,
 ) {
-  check_idle_offer(heard, view, chosen)
+  expect chosen == best_idle_offer(heard, now, view)
   busy = @busy_offers(heard, now, view)
   deadline = heard.deadline(view)
   expect busy.all(offer => now + offer.free_in >= deadline or starts_in(offer) >= chosen.copy_time)
@@ -120,16 +121,6 @@ fn Reasons.check_placement(
       expect rival == busy.min_by(starts_in) and starts_in(rival) < chosen.copy_time
       expect now + rival.free_in >= deadline
     }
-  }
-}
-
-// The figures are right, and no machine that was free to take the view has a shorter copy, or an
-// equal one and an earlier place in the list.
-fn check_idle_offer(heard: Hearsay, view: ViewId, offer: Offer) {
-  expect heard.idle_with_room(view).has(offer.machine)
-  expect offer == estimate(heard, offer.machine, heard.needs(view), 0s)
-  for other in safe_offers(heard, view) {
-    expect (offer.copy_time, Int(offer.machine)) <= (other.copy_time, Int(other.machine))
   }
 }
 
@@ -157,19 +148,17 @@ fn check_withdrawal(heard: Hearsay, now: Duration, view: ViewId, id: MachineId, 
 
 fn starts_in(offer: Offer) -> Duration { offer.free_in + offer.copy_time }
 
-// The idle machines that the rule on last copies can't exclude, since they have room for every copy
-// whose original is out of reach.
-fn safe_offers(heard: Hearsay, view: ViewId) -> List<Offer> {
-  heard.idle_with_room(view).filter_map(id => {
-    orphans = heard.machines[Int(id)].status.copies.keys().filter(asset => {
-      heard.has(id, asset) and not heard.plan.machine_ids().any(other => {
-        heard.has(other, asset) and heard.plan.machines[Int(other)].originals.has(asset)
-      })
-    })
+// The idle machines that can hold the view's files and their last copies too. If there are none, an
+// overdue view takes any with room for its files.
+fn idle_offers(heard: Hearsay, now: Duration, view: ViewId) -> List<Offer> {
+  roomy = heard.idle_with_room(view)
+  harmless = roomy.filter(id => heard.has_room(id, heard.needs(view) + heard.last_copies(id)))
+  allowed = if harmless.is_empty() and now >= heard.deadline(view) { roomy } else { harmless }
+  allowed.map(id => estimate(heard, id, heard.needs(view), 0s))
+}
 
-    if not heard.has_room(id, heard.needs(view) + orphans) { return none }
-    estimate(heard, id, heard.needs(view), 0s)
-  })
+fn best_idle_offer(heard: Hearsay, now: Duration, view: ViewId) -> Offer? {
+  idle_offers(heard, now, view).min_by(offer => offer.copy_time)
 }
 
 fn Reasons.busy_offers(edit self, heard: Hearsay, now: Duration, view: ViewId) -> List<Offer> {
@@ -210,14 +199,16 @@ fn estimate(
 ) -> Offer {
   ids = heard.plan.machine_ids()
   var bytes = 0, milliseconds = 0
-  for asset in files.filter(asset => not heard.has(id, asset)) {
+  for asset in files.filter(asset => not heard.keeps(id, asset)) {
     shares = ids.filter(source => heard.has(source, asset)).map(source => {
       others = ids.count(other => other != except and heard.source(other) == source)
       heard.plan.machines[Int(source)].link.ceil_div(others + 1)
     })
 
     speed = min(shares.max() else panic("no source"), heard.plan.machines[Int(id)].link)
-    lacking = asset.size - (heard.machines[Int(id)].status.copies.get(asset) else 0)
+    machine = heard.machines[Int(id)]
+    kept = if machine.clearing.has(asset) { 0 } else { machine.status.copies.get(asset) else 0 }
+    lacking = asset.size - kept
     bytes += lacking
     milliseconds += (lacking * 1000).ceil_div(speed)
   }

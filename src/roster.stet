@@ -29,7 +29,11 @@ pub fn Peer.lacks(self, asset: Asset) -> Size {
 
 pub fn Peer.can_serve(self, asset: Asset) -> Bool { @is_present and @lacks(asset) == 0 }
 
-fn Peer.will_keep(self, asset: Asset) -> Bool { @can_serve(asset) and not @clearing.has(asset) }
+fn Peer.will_lack(self, asset: Asset) -> Size {
+  if @clearing.has(asset) { asset.size } else { @lacks(asset) }
+}
+
+pub fn Peer.will_keep(self, asset: Asset) -> Bool { @can_serve(asset) and not @clearing.has(asset) }
 
 // Notes which precious copies won't fit beside this job's files. A disk keeps them in their order.
 pub fn Peer.expect_clearing(edit self, job: Job) {
@@ -44,11 +48,12 @@ pub fn Peer.expect_clearing(edit self, job: Job) {
 // The machine that can send a file fastest, and the share of its link that one more copy would get.
 pub data Supply { asset: Asset, source: MachineId, speed: BytesPerSecond }
 
-// Its offer to copy what it lacks of these files, one after another, once it's free.
+// Its offer to copy what it lacks of these files, one after another, once it's free. That includes
+// any that it has been sent to clear.
 pub fn Peer.offer(self, supplies: [Supply], free_in: Estimate) -> Offer {
   var bytes = 0, copy_time = 0s
   for supply in supplies {
-    lacking = @lacks(supply.asset)
+    lacking = @will_lack(supply.asset)
     bytes += lacking
     copy_time += units.transfer_time(lacking, min(supply.speed, @machine.link))
   }

@@ -72,9 +72,9 @@ fn World.set_alarm(edit self, node: Address) {
   @schedule(at, :wake(node))
 }
 
-// Makes the next thing happen, and returns what the nodes recorded. Returns none if the run is
-// over.
-fn World.step(edit self, until: Duration) -> List<Event>? {
+// Makes the next thing happen, and returns what the nodes sent and recorded. Returns none if the
+// run is over.
+fn World.step(edit self, until: Duration) -> Outbox? {
   if @is_settled { return none }
   entry = @agenda.pop(is_earlier) else panic("the dispatcher always has an alarm")
   @now = min(entry.at, until)
@@ -96,7 +96,7 @@ fn World.step(edit self, until: Duration) -> List<Event>? {
     @is_settled = @dispatcher.unfinished().all(id => @obstacle(id) is not none)
   }
 
-  out.events
+  out
 }
 
 fn World.deliver(edit self, envelope: Envelope, edit out: Outbox) {
@@ -171,8 +171,8 @@ fn World.ending(self) -> Ending {
 // Runs until no view is left that could finish, or until the time `until`.
 pub fn run(plan: Office, seed: Int, until: Duration, observe: fn(Duration, Event)) -> Ending {
   var world = World(plan, seed)
-  while world.step(until) is some(recorded) {
-    for event in recorded { observe(world.now, event) }
+  while world.step(until) is some(out) {
+    for event in out.events { observe(world.now, event) }
   }
 
   world.ending()

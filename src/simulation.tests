@@ -238,17 +238,41 @@ test "two views that are placed together don't each clear one of a file's last t
   expect result.finishes[3] == "late right 660"
 }
 
-// Takes a step, and reads from the agenda which messages came and went in it.
+// `small` is sent to clear the tower for `b`, and is taken off `b` before it can say that it has.
+test "a view isn't told that its files are on a machine that was just sent to clear them" {
+  result = run_office([
+    "file tower@1 size=1GB",
+    "file park@1 size=1GB",
+    "machine home disk=1GB link=8Gbps has=tower@1",
+    "machine store disk=1GB link=8Gbps has=park@1",
+    "machine small disk=1GB link=8Gbps",
+    "view long needs=tower@1 takes=1h limit=0s",
+    "view longer needs=park@1 takes=2h limit=0s",
+    "view a needs=tower@1 takes=1s limit=0s",
+    "view b needs=park@1 takes=1s limit=0s at=2m",
+    "view c needs=tower@1 takes=1s limit=0s at=121s",
+    "network delay=5s",
+    "unplug store at=100s for=1m",
+  ])
+
+  expect result.events.has(:cleared(MachineId(2), Asset { number: 0, size: 1_000_000_000 }))
+  placements = result.events.filter_map(event => {
+    if event is :placed(view, offer, reason) and view == ViewId(4) {
+      (Int(offer.bytes), reason)
+    } else {
+      none
+    }
+  })
+
+  expect placements == [(1_000_000_000, :limit_passed)]
+}
+
+// Takes a step, having read from the agenda which message it delivers.
 fn World.watch_step(edit self) -> audit.Step? {
   next = @agenda.peek()?.happening
   delivered: Envelope? = if next is some(:deliver(envelope)) { envelope } else { none }
-  turns = @turns
-  recorded = try @step(24h)
-  sent = @agenda.unordered().filter_map(entry => {
-    if entry.turn > turns and entry.happening is :deliver(envelope) { envelope } else { none }
-  })
-
-  audit.Step { now: @now, delivered, recorded, sent }
+  out = try @step(24h)
+  audit.Step { now: @now, delivered, recorded: out.events, sent: out.envelopes }
 }
 
 // Every node acts at once here, so this is where their rules are checked against each other.
@@ -295,10 +319,13 @@ test "every rule holds in enough shortages to meet the rare cases" {
   }
 }
 
-// Few offices have a view that reaches its limit while it waits for a late machine.
+// Few offices have a view that reaches its limit while it waits for a late machine. In the last, a
+// machine is given a new view before it has said what it cleared for the one before.
 test "every rule holds in enough offices to meet the rare cases" {
   set_time_limit(120s)
-  for seed in 0..1500 { audit_run(random_office.crowded(seed, false), seed, false) }
+  for seed in List.filled_by(1500, at => at) + [1_441_810] {
+    audit_run(random_office.crowded(seed, false), seed, false)
+  }
 }
 
 test "a seed always gives the same run" {
