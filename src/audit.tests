@@ -3,6 +3,8 @@
 // only on what it has heard, so its decisions are judged by that.
 import ./events { Event, Receipt }
 import ./hearsay { Hearsay }
+import ./ledger { Ledger }
+import ./network { Traffic }
 import ./office { Asset, MachineId, Office, ViewId }
 import ./protocol { Envelope, Piece }
 import ./reasons { Reasons }
@@ -25,6 +27,7 @@ pub type Auditor {
   machines: List<Seen>,
   heard: Hearsay,
   reasons: Reasons,
+  ledger: Ledger,
   drawn: List<(ViewId, MachineId, Duration, Duration)> = [],
 }
 
@@ -33,7 +36,7 @@ pub fn Auditor.new(plan: Office) -> Auditor {
     held: Map.of(machine.originals.keys(), asset => (asset, Int(asset.size))),
   })
 
-  Auditor { plan, machines, heard: Hearsay(plan), reasons: Reasons() }
+  Auditor { plan, machines, heard: Hearsay(plan), reasons: Reasons(), ledger: Ledger(plan) }
 }
 
 // One step of a run: the message that arrived, if any, and what its node then recorded and sent.
@@ -46,11 +49,13 @@ pub fn Auditor.check_step(edit self, step: Step) {
     @observe(step.now, event)
     @reasons.observe(@heard, step.now, event)
     @heard.observe(step.now, event)
+    @ledger.observe(step.now, event)
   }
 
   @reasons.end_round(@heard, step.now)
   for envelope in step.sent {
     @check_sending(envelope, step.delivered)
+    @ledger.note_sending(envelope)
     if envelope is Envelope { to: :station(id), message: :order(order), .. } {
       @heard.note_order(id, order)
     }
@@ -68,7 +73,12 @@ fn Auditor.note_delivery(edit self, now: Duration, envelope: Envelope) {
   }
 
   match envelope {
-    Envelope { from: :station(id), message: :status(status), .. } => @heard.hear(now, id, status)
+    Envelope { from: :station(id), message: :status(status), .. } => {
+      @heard.hear(now, id, status)
+      if @heard.machines[Int(id)].status.work is :finished(view, started) {
+        @ledger.note_image(view, id, started)
+      }
+    }
     Envelope { to: :station(id), message: :order(order), .. } => {
       edit seen = @machines[Int(id)]
       if order.number > seen.order_number {
@@ -237,14 +247,34 @@ fn Auditor.check_limits(self, now: Duration) {
   }
 }
 
-// A view is unfinished only if the machines that are left have no room for it, or lack a file.
-pub fn Auditor.check_ending(self) {
+// A view is unfinished only if the machines that are left have no room for it, or lack a file, and
+// the report says which.
+pub fn Auditor.check_ending(self, now: Duration, report: Str, traffic: Traffic) {
+  var excuses = Map<ViewId, Text>()
+  for view in @plan.view_ids() {
+    if not @heard.finished.has(view) {
+      excuses[view] = @excuse(now, view) else panic("a view that could finish didn't")
+    }
+  }
+
+  @ledger.check_report(report, traffic, excuses)
+}
+
+fn Auditor.excuse(self, now: Duration, view: ViewId) -> Text? {
   left = @plan.machine_ids().filter(id => {
-    not @plan.outages.any(outage => outage.machine == id and outage.until is none)
+    not @plan.outages.any(
+      outage => outage.machine == id and outage.from <= now and outage.until is none
+    )
   })
 
-  for view in @plan.view_ids() {
-    can_supply = @plan.views[Int(view)].needs.all(asset => left.any(id => @has(id, asset)))
-    if can_supply and left.any(id => @heard.fits(id, view)) { expect @heard.finished.has(view) }
+  if not @plan.machine_ids().any(id => @heard.fits(id, view)) {
+    return "no machine has room for its files"
   }
+
+  if not left.any(id => @heard.fits(id, view)) {
+    return "every machine with room for its files is gone"
+  }
+
+  missing = try @heard.needs(view).first_where(asset => not left.any(id => @has(id, asset)))
+  "no remaining machine has {@plan.file_names[missing.number]}"
 }

@@ -3,6 +3,7 @@ import ./events { Withdrawal }
 import ./office_file
 import ./protocol { Transfer }
 import ./random_office
+import ./report { Report }
 
 // Copying the tower takes 100s, and a few more for the messages.
 const two_machines = """
@@ -278,8 +279,9 @@ fn World.watch_step(edit self) -> audit.Step? {
 // Every node acts at once here, so this is where their rules are checked against each other.
 fn audit_run(text: Str, seed: Int, is_reliable: Bool) {
   plan = office_file.parse(text)
-  var world = World(plan, seed), auditor = audit.Auditor(plan)
+  var world = World(plan, seed), auditor = audit.Auditor(plan), results = Report(plan)
   while world.watch_step() is some(step) {
+    for event in step.recorded { results.add(event) }
     auditor.check_step(step)
     if step.delivered?.to is some(:station(id)) {
       auditor.check_disk(id, world.stations[Int(id)].disk.copies)
@@ -292,7 +294,9 @@ fn audit_run(text: Str, seed: Int, is_reliable: Bool) {
   }
 
   expect world.is_settled
-  auditor.check_ending()
+  ending = world.ending()
+  auditor.check_ending(world.now, results.text(plan, ending), ending.traffic)
+  expect results.is_complete() == ending.obstacles.is_empty()
 }
 
 test "every rule holds in a random office" (seed: u32) {
