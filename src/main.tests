@@ -100,6 +100,14 @@ test "the example gives the report that's kept beside it" with scenarios {
   })
 }
 
+test "--seed chooses what the network does, and is 1 by default" with scenarios {
+  with_tool(() => {
+    expect run_command("- --seed 1", input: example).stdout == example_report.utf8_lossy()
+    other = run_command("- --seed 2", input: example)
+    expect other.exit_code == 0 and other.stdout != example_report.utf8_lossy()
+  })
+}
+
 const two_projects = """
   file torre@1 size=10GB
   file museu@1 size=10GB
