@@ -44,6 +44,18 @@ pub fn choose(idle: [Offer], busy: [Offer], time_left: Duration) -> Choice {
       }
   }
 
+  // The reason that's given is true of the offers.
+  claim if result is :place(chosen, reason) {
+    match reason {
+      :has_files => chosen.copy_time == 0s
+      :limit_passed => time_left <= 0s
+      :nothing_to_wait_for => busy.is_empty()
+      :quicker_than(rival) => busy.has(rival)
+        and every other in busy { chosen.copy_time <= other.starts_in() }
+      :would_outlast_limit(rival) => busy.has(rival) and rival.free_in >= time_left
+    }
+  }
+
   best = idle.min_by(offer => offer.copy_time) else return :no_idle_machine
   if best.copy_time == 0s { return :place(best, :has_files) }
   if time_left <= 0s { return :place(best, :limit_passed) }

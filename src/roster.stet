@@ -22,6 +22,10 @@ pub fn Peer.view(self) -> ViewId? { @order.job?.view }
 pub fn Peer.is_idle(self) -> Bool { @is_present and @order.job is none }
 pub fn Peer.is_busy(self) -> Bool { @is_present and @order.job is not none }
 
+pub spec fn Peer.is_known_to_have(self, asset: Asset) -> Bool {
+  @machine.originals.has(asset) or @status.copies.get(asset) == asset.size
+}
+
 // How many bytes of this file it doesn't have yet.
 pub fn Peer.lacks(self, asset: Asset) -> Size {
   if @machine.originals.has(asset) { 0 } else { asset.size - (@status.copies.get(asset) else 0) }
@@ -51,6 +55,14 @@ pub data Supply { asset: Asset, source: MachineId, speed: BytesPerSecond }
 // Its offer to copy what it lacks of these files, one after another, once it's free. That includes
 // any that it has been sent to clear.
 pub fn Peer.offer(self, supplies: [Supply], free_in: Estimate) -> Offer {
+  claim result.machine == @id and result.free_in == free_in
+
+  // It offers to start without copying only if it was heard to have each file whole, and hasn't
+  // been sent to clear any.
+  claim (result.copy_time == 0s) == every supply in supplies {
+    @is_known_to_have(supply.asset) and not @clearing.has(supply.asset)
+  }
+
   var bytes = 0, copy_time = 0s
   for supply in supplies {
     lacking = @will_lack(supply.asset)

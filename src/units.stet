@@ -47,6 +47,9 @@ pub fn parse_time(text: Str) -> Duration? {
 
 // How long it takes to send `bytes` at `speed`, rounded up.
 pub fn transfer_time(bytes: Size, speed: BytesPerSecond) -> Duration {
+  // A copy that takes no time is taken to mean that the files are there.
+  claim result >= 0s and (result == 0s) == (bytes == 0)
+
   Duration.from_seconds(bytes / speed) + (bytes % speed * 1000).ceil_div(speed) * 1ms
 }
 

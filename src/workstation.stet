@@ -78,6 +78,13 @@ pub fn Workstation.receive(
     message is :order(order) and order.job == job
   }
 
+  // It sends a piece only of a file that it has whole, and only the piece that was asked for.
+  claim every envelope in out.envelopes {
+    if envelope.message is :piece(piece) and not (old out).envelopes.has(envelope) {
+      message is :request(asked) and asked == piece and @disk.has(piece.asset)
+    }
+  }
+
   match (from, message) {
     (:dispatcher, :order(order)) => @obey(now, order, edit out)
     (:station(_), :request(piece)) => {
