@@ -19,7 +19,7 @@ type Forecast { free_in: Estimate, gains: Set<Asset> }
 // `upcoming` has the views that aren't submitted yet, with the next one last. `open` has those that
 // are submitted and unfinished, oldest first. `demand` counts how many of both need each file.
 pub type Dispatcher {
-  plan: Office,
+  pub readonly plan: Office,
   pub readonly roster: Roster,
   upcoming: List<ViewId>,
   open: List<ViewId> = [],
@@ -29,8 +29,13 @@ pub type Dispatcher {
   review_at: Duration? = 0s,
   roll_call_at: Duration = 0s,
 }
+  // Every order names its view's own files.
+  claim every peer in @roster.peers { peer.order.is_faithful(@plan.views) }
+  claim every method { identical(@plan, (old self).plan) }
 
 pub fn Dispatcher.new(plan: Office) -> Dispatcher {
+  claim identical(result.plan, plan)
+
   upcoming = plan.view_ids().sorted_by(id => plan.view(id).submitted).reversed()
   var demand = Map<Asset, Int>()
   for view in plan.views {
@@ -46,6 +51,8 @@ pub fn Dispatcher.unfinished(self) -> List<ViewId> { @open + @upcoming }
 pub fn Dispatcher.alarm(self) -> Duration { min(@review_at else @roll_call_at, @roll_call_at) }
 
 pub fn Dispatcher.wake(edit self, now: Duration, edit out: Outbox) {
+  claim if (old out).is_faithful(@plan.views) { out.is_faithful(@plan.views) }
+
   is_anyone_lost = now >= @roll_call_at and @call_roll(now, edit out)
   if is_anyone_lost or (@review_at is some(at) and now >= at) { @review(now, edit out) }
 }
@@ -79,6 +86,8 @@ pub fn Dispatcher.receive(
   status: Status,
   edit out: Outbox,
 ) {
+  claim if (old out).is_faithful(@plan.views) { out.is_faithful(@plan.views) }
+
   edit peer = @roster.peer(from)
   if status.number <= peer.status.number { return }
   is_news = not peer.is_present or status.differs_from(peer.status)
@@ -109,6 +118,8 @@ fn Dispatcher.send_order(self, to: MachineId, edit out: Outbox) {
 }
 
 fn Dispatcher.set_job(edit self, id: MachineId, take job: Job?) {
+  proved require if job is some(given) { given.is_faithful(@plan.views) }
+
   edit order = @roster.peer(id).order
   order.job = job
   order.transfer = none

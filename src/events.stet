@@ -1,5 +1,5 @@
 // What the nodes say about what they do. The report is made from these, and no node reads them.
-import ./office { Asset, MachineId, Outage, ViewId }
+import ./office { Asset, MachineId, Outage, View, ViewId }
 import ./placement { Offer, Reason }
 import ./protocol { Address, Envelope, Message, Transfer }
 
@@ -34,6 +34,10 @@ pub data Receipt { view: ViewId, asset: Asset, source: MachineId, bytes: Size, i
 
 // Nodes use no clock and no network. They're told the time, and leave all that they do in here.
 pub data Outbox { envelopes: List<Envelope> = [], events: List<Event> = [] }
+
+pub spec fn Outbox.is_faithful(self, views: [View]) -> Bool {
+  every envelope in @envelopes { envelope.is_faithful(views) }
+}
 
 pub fn Outbox.send(edit self, from: Address, to: Address, take message: Message) {
   @envelopes.push(Envelope { from, to, message })

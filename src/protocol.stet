@@ -1,6 +1,6 @@
 // The messages that the nodes exchange. Any of them may be lost, repeated or overtaken, so orders
 // and statuses are numbered, and each gives the sender's whole state and not a change to it.
-import ./office { Asset, MachineId, ViewId }
+import ./office { Asset, MachineId, View, ViewId }
 import ./units { BytesPerSecond }
 
 // How often a workstation sends its status when nothing has changed.
@@ -11,11 +11,22 @@ pub type Address = dispatcher | station(MachineId)
 // `precious` lists the copies to clear last, starting with the one that would be missed most.
 pub data Job { view: ViewId, needs: List<Asset>, render_time: Duration, precious: List<Asset> }
 
+// Whether it gives the files and the render time that staff listed for its view.
+pub spec fn Job.is_faithful(self, views: [View]) -> Bool {
+  0 <= Int(@view) < views.size
+    and @needs == views[Int(@view)].needs
+    and @render_time == views[Int(@view)].render_time
+}
+
 // `speed` is that of the slower of the two machines' links.
 pub data Transfer { asset: Asset, source: MachineId, speed: BytesPerSecond }
 
 // All that the dispatcher wants one workstation to be doing.
 pub data Order { number: Int = 0, job: Job? = none, transfer: Transfer? = none }
+
+pub spec fn Order.is_faithful(self, views: [View]) -> Bool {
+  if @job is some(job) { job.is_faithful(views) }
+}
 
 pub type Work =
   | idle
@@ -51,3 +62,7 @@ pub type Message =
   | piece(Piece)    // the peer's answer, which stands for the bytes themselves
 
 pub data Envelope { from: Address, to: Address, message: Message }
+
+pub spec fn Envelope.is_faithful(self, views: [View]) -> Bool {
+  if @message is :order(order) { order.is_faithful(views) }
+}
