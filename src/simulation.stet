@@ -3,7 +3,7 @@
 import ./dispatcher { Dispatcher }
 import ./events { Event, Outbox }
 import ./network { Network, Traffic }
-import ./office { Asset, MachineId, Office, Outage, ViewId }
+import ./office { Asset, MachineId, Office, Outage, View, ViewId }
 import ./protocol { Address, Envelope }
 import ./workstation { Workstation }
 
@@ -35,8 +35,34 @@ type World {
   gone_for_good: Set<MachineId> = Set(),
   is_settled: Bool = false,
 }
+  // From the moment that a view starts until it ends, its machine has the whole of every file
+  // version that staff listed for it.
+  claim every station in @stations {
+    if station.task is :rendering(job, _) { has_files_for(station, job.view, @plan.views) }
+  }
+  // Each workstation's disk has the size and the originals that staff listed for that machine.
+  claim @stations.size == @plan.machines.size
+    and every at, station in @stations { station.disk.machine == @plan.machines[at] }
+  // The first claim holds because no job is changed on its way from the dispatcher.
+  claim every method { identical(@plan, (old self).plan) }
+  claim @dispatcher.plan.views == @plan.views
+  claim every entry in @agenda.items() {
+    if entry.happening is :deliver(envelope) { envelope.is_faithful(@plan.views) }
+  }
+  claim every station in @stations {
+    if workstation.job_of(station.task) is some(job) { job.is_faithful(@plan.views) }
+  }
+
+// This reads the disk's contents, and doesn't ask the disk, as the workstation does.
+spec fn has_files_for(station: Workstation, view: ViewId, views: [View]) -> Bool {
+  0 <= Int(view) < views.size and every asset in views[Int(view)].needs {
+    station.disk.machine.originals.has(asset) or station.disk.copies.get(asset) == asset.size
+  }
+}
 
 fn World.new(plan: Office, seed: Int) -> World {
+  claim identical(result.plan, plan)
+
   round_trip = plan.conditions.max_delay * 2
   var world = World {
     plan,
@@ -56,6 +82,8 @@ fn World.new(plan: Office, seed: Int) -> World {
 }
 
 fn World.schedule(edit self, at: Duration, take happening: Happening) {
+  proved require if happening is :deliver(envelope) { envelope.is_faithful(@plan.views) }
+
   @turns += 1
   @agenda.push(Entry { at, turn: @turns, happening }, is_earlier)
 }
@@ -88,10 +116,7 @@ fn World.step(edit self, until: Duration) -> Outbox? {
     :end(outage) => @end_outage(outage, edit out)
   }
 
-  for envelope in out.envelopes {
-    for at in @network.send(@now, envelope) { @schedule(at, :deliver(envelope)) }
-  }
-
+  @post(out)
   if entry.happening is :wake(:dispatcher) or out.events.any(event => event is :finished(_, _)) {
     @is_settled = @dispatcher.unfinished().all(id => @obstacle(id) is not none)
   }
@@ -99,7 +124,18 @@ fn World.step(edit self, until: Duration) -> Outbox? {
   out
 }
 
+fn World.post(edit self, out: Outbox) {
+  proved require out.is_faithful(@plan.views)
+
+  for envelope in out.envelopes {
+    for at in @network.send(@now, envelope) { @schedule(at, :deliver(envelope)) }
+  }
+}
+
 fn World.deliver(edit self, envelope: Envelope, edit out: Outbox) {
+  proved require envelope.is_faithful(@plan.views)
+  claim if (old out).is_faithful(@plan.views) { out.is_faithful(@plan.views) }
+
   match envelope {
     Envelope { from, to: :station(id), message } => {
       @stations[Int(id)].receive(@now, from, message, edit out)
@@ -114,6 +150,8 @@ fn World.deliver(edit self, envelope: Envelope, edit out: Outbox) {
 }
 
 fn World.wake(edit self, node: Address, edit out: Outbox) {
+  claim if (old out).is_faithful(@plan.views) { out.is_faithful(@plan.views) }
+
   if @alarms.get(node) != @now { return }
   _ = @alarms.swap_remove(node)
   match node {

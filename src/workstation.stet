@@ -15,7 +15,7 @@ pub type Task =
   | rendering(job: Job, started: Duration)
   | finished(view: ViewId, started: Duration)
 
-spec fn job_of(task: Task) -> Job? {
+pub spec fn job_of(task: Task) -> Job? {
   if task is :copying(job) | :rendering(job, _) { job } else { none }
 }
 
