@@ -32,9 +32,54 @@ pub type Dispatcher {
   // Every order names its view's own files.
   claim every peer in @roster.peers { peer.order.is_faithful(@plan.views) }
   claim every method { identical(@plan, (old self).plan) }
+  // The roster lists the office's own machines.
+  claim @roster.peers.size == @plan.machines.size
+  claim every at, peer in @roster.peers {
+    Int(peer.id) == at and identical(peer.machine, @plan.machines[at])
+  }
+  // The next view to be submitted is the last in `upcoming`.
+  claim every id in @upcoming { 0 <= Int(id) < @plan.views.size }
+  claim every at, id in @upcoming {
+    every later in @upcoming[..at] {
+      @plan.views[Int(id)].submitted <= @plan.views[Int(later)].submitted
+    }
+  }
+
+// Whether the view has no machine, though an idle one has room for its files and they're all within
+// reach.
+spec fn Dispatcher.could_place(self, id: ViewId) -> Bool {
+  0 <= Int(id) < @plan.views.size
+    and not @roster.is_underway(id)
+    and @roster.has_idle_room(@plan.views[Int(id)].needs)
+    and every asset in @plan.views[Int(id)].needs { @roster.is_within_reach(asset) }
+}
+
+spec fn Dispatcher.limit_of(self, id: ViewId) -> Duration {
+  view = @plan.views.get(Int(id)) else return 0s
+  view.submitted + view.waiting_limit
+}
+
+// Whether every submitted view that's past its limit and could be placed is among these.
+spec fn Dispatcher.owes_only(self, now: Duration, ids: [ViewId]) -> Bool {
+  every id in @open {
+    if @limit_of(id) <= now and @could_place(id) { ids.has(id) }
+  }
+}
+
+// Whether a review is set for no later than the limit of each view that could be placed, or that's
+// still to be submitted.
+pub spec fn Dispatcher.is_punctual(self) -> Bool {
+  (every id in @open {
+    if @could_place(id) { @reviews_by(@limit_of(id)) }
+  }) and every id in @upcoming { @reviews_by(@limit_of(id)) }
+}
+
+spec fn Dispatcher.reviews_by(self, time: Duration) -> Bool {
+  @review_at is some(at) and at <= time
+}
 
 pub fn Dispatcher.new(plan: Office) -> Dispatcher {
-  claim identical(result.plan, plan)
+  claim identical(result.plan, plan) and result.is_punctual()
 
   upcoming = plan.view_ids().sorted_by(id => plan.view(id).submitted).reversed()
   var demand = Map<Asset, Int>()
@@ -48,10 +93,25 @@ pub fn Dispatcher.new(plan: Office) -> Dispatcher {
 pub fn Dispatcher.unfinished(self) -> List<ViewId> { @open + @upcoming }
 
 // When `wake` next has something to do.
-pub fn Dispatcher.alarm(self) -> Duration { min(@review_at else @roll_call_at, @roll_call_at) }
+pub fn Dispatcher.alarm(self) -> Duration {
+  // It asks to be woken by the limit of any view that an idle machine could take.
+  claim if @is_punctual() {
+    every id in @open + @upcoming {
+      if @could_place(id) { result <= @limit_of(id) }
+    }
+  }
+
+  min(@review_at else @roll_call_at, @roll_call_at)
+}
 
 pub fn Dispatcher.wake(edit self, now: Duration, edit out: Outbox) {
   claim if (old out).is_faithful(@plan.views) { out.is_faithful(@plan.views) }
+  claim if (old self).is_punctual() { @is_punctual() }
+
+  // Afterwards, no view is past its limit while an idle machine could take it.
+  claim if (old self).is_punctual() {
+    every id in @open + @upcoming { not (@limit_of(id) <= now and @could_place(id)) }
+  }
 
   is_anyone_lost = now >= @roll_call_at and @call_roll(now, edit out)
   if is_anyone_lost or (@review_at is some(at) and now >= at) { @review(now, edit out) }
@@ -87,6 +147,7 @@ pub fn Dispatcher.receive(
   edit out: Outbox,
 ) {
   claim if (old out).is_faithful(@plan.views) { out.is_faithful(@plan.views) }
+  claim if (old self).is_punctual() { @is_punctual() }
 
   edit peer = @roster.peer(from)
   if status.number <= peer.status.number { return }
@@ -151,6 +212,8 @@ fn Dispatcher.finish(
 }
 
 fn Dispatcher.review(edit self, now: Duration, edit out: Outbox) {
+  claim @is_punctual() and not @reviews_by(now)
+
   @admit(now)
   @withdraw_stalled_views(edit out)
   @withdraw_second_attempts(now, edit out)
@@ -168,6 +231,8 @@ fn Dispatcher.review(edit self, now: Duration, edit out: Outbox) {
 }
 
 fn Dispatcher.admit(edit self, now: Duration) {
+  claim if @upcoming.last() is some(next) { @plan.views[Int(next)].submitted > now }
+
   while @upcoming.last() is some(id) and @plan.view(id).submitted <= now {
     @open.push(id)
     _ = @upcoming.pop()
@@ -221,17 +286,30 @@ fn Dispatcher.arrange_transfer(edit self, id: MachineId, edit out: Outbox) {
 // The more urgent views choose first. Among equally urgent ones, those that need no copying go
 // first, so that none of the others takes the machine that they're ready to use.
 fn Dispatcher.place_waiting_views(edit self, now: Duration, edit out: Outbox) {
+  claim @owes_only(now, [])
+
   var idle = @plan.machine_ids().filter(id => @roster.peer(id).is_idle())
+  prove @roster.idle_are(idle)
   if idle.is_empty() { return }
 
   underway =
     Set.of(@roster.peers.filter_map(peer => if peer.is_present { peer.view() } else { none }))
   queue = @open.filter(id => not underway.has(id)).sorted_by(id => @urgency(id, now))
   var forecasts = Map<MachineId, Forecast>()
-  for equals in queue.chunks_by(id => @urgency(id, now)) {
+  groups = queue.chunks_by(id => @urgency(id, now))
+  prove @owes_only(now, queue)
+  prove groups.flat_map(group => group) == queue
+  for rank, equals in groups {
+    invariant @roster.idle_are(idle) and @owes_only(now, groups[rank..].flat_map(group => group))
+
+    spec later = groups[rank + 1..].flat_map(group => group)
+    prove groups[rank..].flat_map(group => group) == equals + later
+
     // Readiness is tested at each view's turn, since an earlier view may have taken its machine.
     var unready = List<ViewId>()
-    for id in equals {
+    for at, id in equals {
+      invariant @roster.idle_are(idle) and @owes_only(now, equals[at..] + unready + later)
+
       if @is_ready(id, idle) {
         @consider(id, edit idle, now, edit forecasts, edit out)
       } else {
@@ -241,7 +319,9 @@ fn Dispatcher.place_waiting_views(edit self, now: Duration, edit out: Outbox) {
       if idle.is_empty() { return }
     }
 
-    for id in unready {
+    for at, id in unready {
+      invariant @roster.idle_are(idle) and @owes_only(now, unready[at..] + later)
+
       @consider(id, edit idle, now, edit forecasts, edit out)
       if idle.is_empty() { return }
     }
@@ -269,6 +349,15 @@ fn Dispatcher.consider(
   edit forecasts: Map<MachineId, Forecast>,
   edit out: Outbox,
 ) {
+  proved require @roster.idle_are(idle)
+  claim @roster.idle_are(idle) and @open == (old self).open
+
+  // An overdue view is placed if it can be, and that gives no other view a new chance.
+  claim not (@limit_of(id) <= now and @could_place(id))
+  claim every other: ViewId {
+    if @could_place(other) { (old self).could_place(other) }
+  }
+
   view = @plan.view(id)
   var candidates = idle.filter(machine => @plan.machine(machine).can_hold(view.needs))
   if candidates.is_empty() { return }
@@ -346,6 +435,14 @@ fn Dispatcher.note_holdup(edit self, id: ViewId, holdup: Holdup) -> Bool {
 }
 
 fn Dispatcher.place(edit self, id: ViewId, offer: Offer, reason: Reason, edit out: Outbox) {
+  claim @roster.peers[Int(offer.machine)].order.job is some(job) and job.view == id
+  claim every at, peer in (old self).roster.peers {
+    later = @roster.peers[at]
+    later.is_present == peer.is_present
+      and identical(later.status, peer.status)
+      and (at == Int(offer.machine) or later.order.job == peer.order.job)
+  }
+
   view = @plan.view(id)
   precious = @roster.precious(offer.machine, asset => @is_wanted(asset))
   job = Job { view: id, needs: view.needs, render_time: view.render_time, precious }

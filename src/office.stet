@@ -11,13 +11,15 @@ pub data Asset { number: Size, size: Bytes }
 // `originals` are the files that staff put on the machine, which it never clears.
 pub data Machine { name: Text, disk_size: Bytes, link: BytesPerSecond, originals: Set<Asset> }
 
+pub type Span = Duration where it >= 0s
+
 // All times are counted from the start of the run.
 pub data View {
   name: Text,
   needs: List<Asset>,
   render_time: Duration,
-  waiting_limit: Duration,
-  submitted: Duration,
+  waiting_limit: Span,
+  submitted: Span,
 }
 
 // A machine that's switched off loses the render that it was drawing. One that's unplugged from the
@@ -65,8 +67,15 @@ pub fn View.deadline(self) -> Duration { @submitted + @waiting_limit }
 
 pub fn total_size(assets: [Asset]) -> Int { assets.sum(asset => Int(asset.size)) }
 
+pub spec fn Machine.has_room_for(self, needs: [Asset]) -> Bool {
+  needs.sum(asset => if @originals.has(asset) { 0 } else { Int(asset.size) })
+    <= @disk_size - @originals.keys().sum(asset => Int(asset.size))
+}
+
 // Whether these files fit beside the machine's originals, once everything else is cleared.
 pub fn Machine.can_hold(self, needs: [Asset]) -> Bool {
+  claim result == @has_room_for(needs)
+
   total_size(@originals.keys()) + total_size(needs.filter(asset => not @originals.has(asset)))
     <= @disk_size
 }

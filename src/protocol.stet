@@ -44,14 +44,28 @@ pub fn Work.view(self) -> ViewId? {
 // `copies` says how many bytes the workstation has of each file that isn't one of its originals.
 pub data Status { number: Int, order_number: Int, work: Work, copies: Map<Asset, Size> }
 
+pub spec fn Status.has_whole(self, asset: Asset) -> Bool { @copies.get(asset) == asset.size }
+
 // Whether anything has changed, apart from the progress of a copy.
 pub fn Status.differs_from(self, earlier: Status) -> Bool {
-  @order_number != earlier.order_number
-    or @work != earlier.work
-    or @whole_copies() != earlier.whole_copies()
-}
+  // A file that has become whole, or has gone, is always news.
+  claim if not result {
+    every asset: Asset { @has_whole(asset) == earlier.has_whole(asset) }
+  }
 
-fn Status.whole_copies(self) -> Int { @copies.count((asset, bytes) => bytes == asset.size) }
+  if @order_number != earlier.order_number or @work != earlier.work { return true }
+  if @copies.size != earlier.copies.size { return true }
+
+  // Only a new order rearranges a disk, so the copies can be compared by position.
+  for at in 0..@copies.size {
+    asset = @copies.key_at(at)
+    is_whole = @copies.value_at(at) == asset.size
+    was_whole = earlier.copies.value_at(at) == asset.size
+    if asset != earlier.copies.key_at(at) or is_whole != was_whole { return true }
+  }
+
+  false
+}
 
 pub data Piece { asset: Asset, offset: Size, length: Size }
 

@@ -23,7 +23,7 @@ pub fn Peer.is_idle(self) -> Bool { @is_present and @order.job is none }
 pub fn Peer.is_busy(self) -> Bool { @is_present and @order.job is not none }
 
 pub spec fn Peer.is_known_to_have(self, asset: Asset) -> Bool {
-  @machine.originals.has(asset) or @status.copies.get(asset) == asset.size
+  @machine.originals.has(asset) or @status.has_whole(asset)
 }
 
 // How many bytes of this file it doesn't have yet.
@@ -81,8 +81,33 @@ pub fn Roster.new(plan: Office) -> Roster {
 
 pub fn Roster.peer(self, id: MachineId) -> edit Peer { @peers[Int(id)] }
 
+pub spec fn Roster.is_within_reach(self, asset: Asset) -> Bool {
+  any peer in @peers { peer.is_present and peer.is_known_to_have(asset) }
+}
+
+pub spec fn Roster.is_underway(self, view: ViewId) -> Bool {
+  any peer in @peers {
+    peer.is_present and peer.order.job is some(job) and job.view == view
+  }
+}
+
+pub spec fn Roster.has_idle_room(self, needs: [Asset]) -> Bool {
+  any peer in @peers {
+    peer.is_present and peer.order.job is none and peer.machine.has_room_for(needs)
+  }
+}
+
+pub spec fn Roster.idle_are(self, ids: [MachineId]) -> Bool {
+  (every id in ids { 0 <= Int(id) < @peers.size }) and every at, peer in @peers {
+    ids.has(MachineId(at)) == (peer.is_present and peer.order.job is none)
+  }
+}
+
 // The first of these files that no machine within reach has whole.
 pub fn Roster.first_unreachable(self, needs: [Asset]) -> Asset? {
+  claim (result is none) == every asset in needs { @is_within_reach(asset) }
+  claim if result is some(asset) { needs.has(asset) and not @is_within_reach(asset) }
+
   needs.first_where(asset => not @peers.any(peer => peer.can_serve(asset)))
 }
 

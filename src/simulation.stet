@@ -52,6 +52,8 @@ type World {
   claim every station in @stations {
     if workstation.job_of(station.task) is some(job) { job.is_faithful(@plan.views) }
   }
+  // The dispatcher's claims about waiting limits depend on this.
+  claim @dispatcher.is_punctual()
 
 // This reads the disk's contents, and doesn't ask the disk, as the workstation does.
 spec fn has_files_for(station: Workstation, view: ViewId, views: [View]) -> Bool {
