@@ -32,6 +32,10 @@ pub type Dispatcher {
   // Every order names its view's own files.
   claim every peer in @roster.peers { peer.order.is_faithful(@plan.views) }
   claim every method { identical(@plan, (old self).plan) }
+  // No view is forgotten: only a status can take one off the lists.
+  claim every method except [receive, finish] {
+    every id: ViewId { @is_unfinished(id) == (old self).is_unfinished(id) }
+  }
   // The roster lists the office's own machines.
   claim @roster.peers.size == @plan.machines.size
   claim every at, peer in @roster.peers {
@@ -44,6 +48,8 @@ pub type Dispatcher {
       @plan.views[Int(id)].submitted <= @plan.views[Int(later)].submitted
     }
   }
+
+spec fn Dispatcher.is_unfinished(self, id: ViewId) -> Bool { @open.has(id) or @upcoming.has(id) }
 
 // Whether the view has no machine, though an idle one has room for its files and they're all within
 // reach.
@@ -80,6 +86,7 @@ spec fn Dispatcher.reviews_by(self, time: Duration) -> Bool {
 
 pub fn Dispatcher.new(plan: Office) -> Dispatcher {
   claim identical(result.plan, plan) and result.is_punctual()
+  claim every at in 0..plan.views.size { result.is_unfinished(ViewId(at)) }
 
   upcoming = plan.view_ids().sorted_by(id => plan.view(id).submitted).reversed()
   var demand = Map<Asset, Int>()
@@ -149,6 +156,13 @@ pub fn Dispatcher.receive(
   claim if (old out).is_faithful(@plan.views) { out.is_faithful(@plan.views) }
   claim if (old self).is_punctual() { @is_punctual() }
 
+  // A view leaves the lists only when a machine says that it has finished it.
+  claim every id: ViewId {
+    if (old self).is_unfinished(id) and not @is_unfinished(id) {
+      status.work is :finished(view, _) and view == id
+    }
+  }
+
   edit peer = @roster.peer(from)
   if status.number <= peer.status.number { return }
   is_news = not peer.is_present or status.differs_from(peer.status)
@@ -202,6 +216,10 @@ fn Dispatcher.finish(
   started: Duration,
   edit out: Outbox,
 ) {
+  claim every other: ViewId {
+    if other != id { @is_unfinished(other) == (old self).is_unfinished(other) }
+  }
+
   _ = @open.remove(@open.find(id) else return)
   view = @plan.view(id)
   out.record(:finished(id, Render { machine, started, finished: started + view.render_time }))

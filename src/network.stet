@@ -34,8 +34,23 @@ pub fn Network.new(plan: Office, seed: Int) -> Network {
   Network { conditions: plan.conditions, links, rng: random.new(seed) }
 }
 
+spec fn file_bytes_in(envelope: Envelope) -> Int {
+  Envelope { from: :station(_), to: :station(_), message: :piece(piece) } = envelope else return 0
+  piece.length
+}
+
 // Returns the times at which the message arrives: none if it's lost, and two if it's repeated.
 pub fn Network.send(edit self, now: Duration, envelope: Envelope) -> List<Duration> {
+  // Each message is counted once, and as lost only if no copy of it arrives. The exception is a
+  // piece that's already queued, which isn't sent again.
+  claim if @traffic == old @traffic {
+    envelope.message is :piece(_) and result.is_empty()
+  } else {
+    @traffic.messages == (old @traffic).messages + 1
+      and @traffic.lost == (old @traffic).lost + (if result.is_empty() { 1 } else { 0 })
+      and @traffic.file_bytes == (old @traffic).file_bytes + file_bytes_in(envelope)
+  }
+
   var arrivals = List<Duration>(), carried = now
   if envelope is Envelope { from: :station(source), to: :station(target), message: :piece(piece) } {
     carried = @carry(now, source, target, piece) else return arrivals
