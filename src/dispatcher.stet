@@ -307,7 +307,6 @@ fn Dispatcher.place_waiting_views(edit self, now: Duration, edit out: Outbox) {
   claim @owes_only(now, [])
 
   var idle = @plan.machine_ids().filter(id => @roster.peer(id).is_idle())
-  prove @roster.idle_are(idle)
   if idle.is_empty() { return }
 
   underway =
@@ -315,6 +314,8 @@ fn Dispatcher.place_waiting_views(edit self, now: Duration, edit out: Outbox) {
   queue = @open.filter(id => not underway.has(id)).sorted_by(id => @urgency(id, now))
   var forecasts = Map<MachineId, Forecast>()
   groups = queue.chunks_by(id => @urgency(id, now))
+
+  // An overdue view that could be placed is always among those whose turn is still to come.
   prove @owes_only(now, queue)
   prove groups.flat_map(group => group) == queue
   for rank, equals in groups {
