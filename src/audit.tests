@@ -63,6 +63,7 @@ pub fn Auditor.check_step(edit self, step: Step) {
 
   @heard.check_silence(step.now)
   @check_limits(step.now)
+  if not step.recorded.is_empty() { @check_busy_machines() }
 }
 
 fn Auditor.note_delivery(edit self, now: Duration, envelope: Envelope) {
@@ -245,6 +246,12 @@ fn Auditor.check_limits(self, now: Duration) {
       expect not @has_sources(view)
     }
   }
+}
+
+// No machine within reach is tied up by a view that another has too, or that lacks a source.
+fn Auditor.check_busy_machines(self) {
+  jobs = @heard.machines.filter_map(heard => if heard.is_silent { none } else { heard.job })
+  expect Set.of(jobs).size == jobs.size and jobs.all(view => @has_sources(view))
 }
 
 // A view is unfinished only if the machines that are left have no room for it, or lack a file, and

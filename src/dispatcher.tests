@@ -94,3 +94,41 @@ test "a view isn't placed before it's submitted, and finishes only once" {
   expect dispatcher.hear(8s, home, 1, done).events == []
   expect dispatcher.jobs() == [none, none]
 }
+
+// `spare` is sent to clear its tower for `b`, and `store` reports `b` finished before `spare` has
+// answered. So `d` isn't ready there, and `c` goes first, as listed.
+test "a copy that a machine was sent to clear doesn't make a view ready" {
+  var dispatcher = Dispatcher(office_file.parse("""
+    {machines}
+    file park@1 size=6GB
+    machine store disk=9GB link=80Mbps has=park@1
+    view a needs=tower@1 takes=1h limit=0s
+    view long needs=park@1 takes=1h limit=0s
+    view b needs=park@1 takes=1m limit=0s at=1s
+    view c needs=park@1 takes=1m limit=0s at=2s
+    view d needs=tower@1 takes=1m limit=0s at=2s
+    """))
+
+  var out = Outbox {}
+  copies = Map.of(dispatcher.plan.views[0].needs, tower => (tower, Size(tower.size)))
+  dispatcher.receive(
+    0s,
+    spare,
+    Status { number: 1, order_number: 0, work: :idle, copies },
+    edit out,
+  )
+  _ = dispatcher.woken(1s)
+  expect dispatcher.jobs() == [0, 2, 1]
+  _ = dispatcher.hear(2s, MachineId(2), 0, :finished(ViewId(2), 0s))
+  expect dispatcher.jobs() == [0, 3, 1]
+}
+
+test "of two machines that should finish a view together, the first listed keeps it" {
+  var dispatcher = dispatcher_for(["a needs= takes=4m limit=1h"])
+  _ = dispatcher.woken(0s)
+  _ = dispatcher.hear(20s, spare, 0, :idle)
+  _ = dispatcher.woken(20001ms)
+  expect dispatcher.jobs() == [0, 0]
+  _ = dispatcher.hear(21s, home, 0, :idle)
+  expect dispatcher.jobs() == [0, none]
+}

@@ -48,6 +48,12 @@ test "an outage at either end loses whatever is on its way" {
   expect network.traffic.lost == 1
 }
 
+test "an outage includes the moment that it begins, and not the one that it ends" {
+  var network = network_with("off a at=1s for=1s")
+  expect network.send(998ms, order()) == [999ms] and network.send(999ms, order()) == []
+  expect network.send(1999ms, order()) == [] and network.send(2s, order()) == [2001ms]
+}
+
 test "messages are lost, repeated and delayed as the office says" {
   var network = network_with("network loss=20% duplicates=50% delay=1s..2s")
   arrivals = List.filled_by(10_000, _ => network.send(0s, order()))

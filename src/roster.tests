@@ -45,6 +45,10 @@ test "a machine is free after its copying and its render" {
   expect roster.free_in(first, 0s) == 100s + 16667ms + 5m
   roster.peer(first).status.work = :rendering(ViewId(0), 2m)
   expect roster.free_in(first, 3m) == 4m and roster.free_in(first, 1h) == 0s
+
+  // A render that it has been told to drop brings its new view no nearer.
+  roster.peer(first).status.work = :rendering(ViewId(1), 2m)
+  expect roster.free_in(first, 3m) == 100s + 16667ms + 5m
 }
 
 test "neither a missing machine nor a part of a file is a source" {

@@ -311,6 +311,11 @@ test "every rule holds while messages are lost and machines disappear" (seed: u3
   audit_run(random_office.crowded(seed, false), seed, false)
 }
 
+// Files and disks are a few bytes here, so a single byte often decides what fits or what's whole.
+test "every rule holds to the byte" (seed: u32) {
+  audit_run(random_office.crowded(seed, false).replace("MB", "B"), seed, false)
+}
+
 test "every rule holds when copies outlive their originals" (seed: u32) {
   audit_run(random_office.shortage(seed), seed, false)
 }
