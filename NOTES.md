@@ -32,13 +32,16 @@ None.
 - A wait counts the views already waiting for that machine, and what the machine would still copy.
 - A tie between waiting and copying goes to copying, and one between machines to the first listed.
 - Estimates allow for link speeds and for other copies from the same source, but not for lost messages.
+  When views choose at the same instant, a busy machine's own copy is estimated once for them all.
 - A view avoids a machine that would have to clear the last copy within reach of a file that another
   unfinished view needs. It takes one only when it's overdue and no other idle machine has room.
   This goes by what the dispatcher has heard, less the copies that earlier views were sent to clear,
   even at the same instant.
 - A copy that a machine has been sent to clear doesn't make a view ready there or shorten its
-  estimate, until the machine says what it kept. A reason gives what the dispatcher had heard and
-  ordered by then, so the bytes that are really copied can differ.
+  estimate, until the machine says what it kept.
+- A reason gives what the dispatcher had heard and ordered by then, so the bytes that are really
+  copied can differ from it. Even "its files are already there" can be wrong, but only on a machine
+  that was given two or more earlier views since it last confirmed its newest order.
 - A view's own machine keeps its files from the time that copying begins, but its sources are bound
   only by that rule on last copies. So an overdue view can clear the last copy of a file whose
   original is gone, and strand another view.

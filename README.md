@@ -56,24 +56,42 @@ and copying, and src/simulation.stet runs the nodes on src/network.stet.
 
 ## What's proved
 
-- From the moment that a view starts until it ends, its workstation has the whole of every file
-  version that the dispatcher's order named. So none of them is cleared meanwhile, whatever messages arrive.
+The proofs start from the office once its file has been read, and stop before anything is printed.
+
+- From the moment that a view starts until it ends, its machine has the whole of every file version
+  that the office lists for that view. So none of them is cleared meanwhile, whichever messages are
+  lost, repeated or late.
 - A workstation's originals are never cleared, and its disk never holds more than its size.
-- A copy grows only by the piece that continues it, so it has no gaps and counts no byte twice.
-- Offered any idle machine, a view that's past its limit takes one. A view chooses to wait only for a
-  machine that's expected within its limit, and where it's expected to start sooner. Otherwise it takes
-  whichever of the offered idle machines has the shortest copy.
+- A copy grows only by the piece that continues it, so it has no gaps and counts no byte twice. A
+  workstation answers a request for a piece only if it has the whole file.
+- Whenever the dispatcher has been woken, no view is queued past its limit while an idle machine has
+  room for its files and they're all within reach. Whatever it hears in between, it asks to be woken
+  by the limit of any such view. "Idle" and "within reach" go by the dispatcher's own records.
+- Every view stays on the dispatcher's list until a machine reports that it has finished it.
+- Given the estimates for some machines, a view waits only for one that's expected within its limit,
+  and where it's expected to start sooner. Otherwise it takes the idle one with the shortest copy,
+  and its reason is true of those estimates.
+- The network counts each message that it carries once, with its bytes, and as lost only if no copy
+  of it is to arrive.
 
 ## What's only tested
 
-- That the dispatcher puts the view's own files in the order, finds the idle machines to offer,
-  estimates the times, and acts when a limit passes.
+- That the simulation wakes the dispatcher when it asks, that its orders reach the machines, and that
+  its records follow the statuses and silences.
+- The estimates, and which machines a view weighs while it's within its limit.
 - The order in which views choose, and so that none copies onto a machine that a queued view is ready
   to use, unless it's longer overdue.
 - That only an overdue view is sent to clear the last known copy of a file that another view needs.
+- The reasons for waiting and for taking a view off a machine.
 - That every view finishes if its files and a machine with room are left, despite lost messages and outages.
-- Reading the office's file, the network's speeds, and the report's times, bytes and reasons.
+- Reading the office's file, the network's speeds, and the report's words, times and bytes.
 
-Beside examples, the tests run random offices past an independent auditor (src/audit.tests), and an
-office of 50 machines and 2,000 views, which takes a few seconds. That an order's files fit on the
-workstation's disk is checked at run time.
+Beside examples, the tests run random offices past an auditor (src/audit.tests) that calls none of the
+nodes' code. It follows every message and disk, works out each estimate and reason again, and compares
+the printed table with its own account. The bytes "sent" are only held between bounds there. A script
+runs an office of 50 machines and 2,000 views, which takes a few seconds.
+
+## What's checked at run time
+
+That an order's files fit on the workstation's disk, that a file is within reach when its source is
+chosen, and that no count or sum overflows. If one of these failed, the program would stop.
