@@ -23,7 +23,11 @@ pub fn Disk.received(self, asset: Asset) -> Size {
   if @machine.originals.has(asset) { asset.size } else { @copies.get(asset) else 0 }
 }
 
-pub fn Disk.has(self, asset: Asset) -> Bool { @received(asset) == asset.size }
+pub fn Disk.has(self, asset: Asset) -> Bool {
+  claim result == (@machine.originals.has(asset) or @copies.get(asset) == asset.size)
+
+  @received(asset) == asset.size
+}
 
 // Sets space aside for `needs`, and returns the copies that it cleared to do so. It keeps as many
 // others as fit: first the `precious` ones, in that order, and then the most recently wanted.
@@ -33,6 +37,9 @@ pub fn Disk.make_room(edit self, needs: [Asset], precious: [Asset]) -> List<Asse
   // No byte of a needed file is cleared, and no file gains a byte that didn't arrive.
   claim every asset in needs { @received(asset) == (old self).received(asset) }
   claim every asset: Asset { @received(asset) <= (old self).received(asset) }
+
+  // Every needed file has its place afterwards.
+  claim every asset in needs { @machine.originals.has(asset) or @copies.has(asset) }
 
   wanted = needs.filter(asset => not @machine.originals.has(asset))
   var kept = Map<Asset, Size>()
@@ -77,6 +84,11 @@ pub fn Disk.store(edit self, asset: Asset, offset: Size, length: Size) -> Bool {
   claim if not result { identical(self, old self) }
   claim every other: Asset {
     if other != asset { @received(other) == (old self).received(other) }
+  }
+
+  // The piece that does continue a copy is always stored.
+  claim if (old self).copies.get(asset) == offset and offset + length <= asset.size {
+    result or @machine.originals.has(asset)
   }
 
   // A whole file stays whole.

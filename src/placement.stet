@@ -32,7 +32,7 @@ pub fn choose(idle: [Offer], busy: [Offer], time_left: Duration) -> Choice {
   claim if result is :wait(awaited, _) {
     busy.has(awaited)
       and awaited.free_in < time_left
-      and every other in idle { awaited.starts_in() < other.copy_time }
+      and every other in idle { awaited.free_in + awaited.copy_time < other.copy_time }
   }
 
   // A view that's placed couldn't start sooner on another idle machine, or by such a wait.
@@ -40,7 +40,7 @@ pub fn choose(idle: [Offer], busy: [Offer], time_left: Duration) -> Choice {
     idle.has(chosen)
       and (every other in idle { chosen.copy_time <= other.copy_time })
       and every other in busy {
-        other.free_in >= time_left or chosen.copy_time <= other.starts_in()
+        other.free_in >= time_left or chosen.copy_time <= other.free_in + other.copy_time
       }
   }
 
@@ -51,7 +51,7 @@ pub fn choose(idle: [Offer], busy: [Offer], time_left: Duration) -> Choice {
       :limit_passed => time_left <= 0s
       :nothing_to_wait_for => busy.is_empty()
       :quicker_than(rival) => busy.has(rival)
-        and every other in busy { chosen.copy_time <= other.starts_in() }
+        and every other in busy { chosen.copy_time <= other.free_in + other.copy_time }
       :would_outlast_limit(rival) => busy.has(rival) and rival.free_in >= time_left
     }
   }
