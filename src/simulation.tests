@@ -149,6 +149,24 @@ test "a machine that was only cut off keeps its head start" {
   expect result.events.has(:dropped(MachineId(2), ViewId(0)))
 }
 
+// `spare` is out of reach when it's given `b`, so that order never arrives. By the time it's back,
+// `c` is past its limit, and has its files there.
+test "a machine that comes back without its view is idle" {
+  result = run_office([
+    "file tower@1 size=1GB",
+    "file park@1 size=1GB",
+    "machine home disk=1GB link=80Mbps has=tower@1",
+    "machine spare disk=9GB link=80Mbps has=park@1",
+    "view a needs=tower@1 takes=2h limit=5h",
+    "view b needs=tower@1 takes=1h limit=5h at=1m",
+    "view c needs=park@1 takes=1m limit=0s at=5m",
+    "{each("off", "unplug")} spare at=55s for=545s",
+  ])
+
+  expect result.finishes.map(line => line.cut_last(' ').0) == ["c spare", "b spare", "a home"]
+  expect result.events.count(event => event is :placed(view, _, _) and view == ViewId(1)) == 2
+}
+
 test "an image that was finished while cut off counts once the machine is back" {
   result =
     run_office([two_machines, "view a needs=tower@1 takes=5m limit=1h", "unplug home at=1m for=1h"])
