@@ -62,6 +62,7 @@ pub fn Auditor.check_step(edit self, step: Step) {
   }
 
   @heard.check_silence(step.now)
+  @heard.check_jobs()
   @check_limits(step.now)
   if not step.recorded.is_empty() { @check_busy_machines() }
 }

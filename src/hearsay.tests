@@ -7,12 +7,14 @@ import ./protocol { Order, Status, Transfer }
 // `status` is the newest one that has arrived, `job` is the view that the machine was given, and
 // `transfer` is what it was last told to copy for that view. `unconfirmed` counts the views that
 // it has been given since it last confirmed its newest order, and `clearing` has the wanted copies
-// that they leave no room for.
+// that they leave no room for. `is_taken_off` says that the report has taken its view off it for
+// silence, and that it hasn't said since that it's working on that view.
 pub data Heard {
   status: Status = Status { number: 0, order_number: 0, work: :idle, copies: Map() },
   heard_at: Duration = 0s,
   is_silent: Bool = false,
   job: ViewId? = none,
+  is_taken_off: Bool = false,
   transfer: Transfer? = none,
   order_number: Int = 0,
   unconfirmed: Int = 0,
@@ -30,6 +32,10 @@ pub fn Hearsay.hear(edit self, now: Duration, from: MachineId, status: Status) {
   if status.number <= heard.status.number { return }
   heard.status = status
   heard.heard_at = now
+  if status.work is :copying(view) | :rendering(view, _) and view == heard.job {
+    heard.is_taken_off = false
+  }
+
   if status.order_number == heard.order_number {
     heard.unconfirmed = 0
     heard.clearing.clear()
@@ -53,12 +59,14 @@ pub fn Hearsay.observe(edit self, now: Duration, event: Event) {
       doomed = @to_clear(offer.machine, view)
       edit heard = @machines[Int(offer.machine)]
       heard.job = view
+      heard.is_taken_off = false
       heard.transfer = none
       heard.unconfirmed += 1
       heard.clearing.extend(doomed)
     }
     :arranged(id, transfer) => @machines[Int(id)].transfer = transfer
-    :withdrawn(_, id, why) => if why is not :silence { @machines[Int(id)].job = none }
+    :withdrawn(_, id, :silence) => @machines[Int(id)].is_taken_off = true
+    :withdrawn(_, id, _) => @machines[Int(id)].job = none
     :finished(view, _) => {
       @finished.add(view)
       for edit heard in @machines {
@@ -82,6 +90,14 @@ pub fn Hearsay.check_silence(self, now: Duration) {
   for at, heard in @machines {
     given_up_at = @given_up_at(MachineId(at))
     expect if heard.is_silent { now >= given_up_at } else { now <= given_up_at }
+  }
+}
+
+// A machine within reach has a view only if the report has placed it there and not taken it off, or
+// if the machine itself said that it had carried on.
+pub fn Hearsay.check_jobs(self) {
+  for heard in @machines {
+    if heard.is_taken_off and not heard.is_silent { expect heard.job is none }
   }
 }
 
