@@ -51,8 +51,9 @@ None.
 - An interrupted copy resumes where it stopped, from any source. An interrupted render starts again.
 - The dispatcher never disappears, though its messages are lost like any others.
 - A machine is taken to be gone after 20 seconds of silence, plus the network's longest delay.
-- If a machine comes back with a view that has gone to another, the one that should finish first
-  keeps it. If both finish, the first report counts.
+- If a machine comes back still working on a view, it carries on, with no new placement in the
+  report. But if the view has gone to another, the one that should finish first keeps it. If both
+  finish, the first report counts. A machine that comes back without its view is idle.
 - A finish time is when the render ended, even if the dispatcher heard later. An image on a machine
   that never comes back doesn't count. Images take no disk space and no time to send.
 - A view's bytes copied are those stored for it on any machine, including attempts that were dropped.

@@ -125,7 +125,8 @@ pub fn Dispatcher.wake(edit self, now: Duration, edit out: Outbox) {
 }
 
 // Gives up on machines that have been silent too long, and returns whether there were any. Their
-// views go back in the queue, but their orders stand, since they may only be cut off.
+// views go back in the queue. But they may only be cut off, so an order stands until its machine
+// comes back without that view.
 fn Dispatcher.call_roll(edit self, now: Duration, edit out: Outbox) -> Bool {
   patience = protocol.heartbeat * missed_heartbeats + @plan.conditions.max_delay
   var is_anyone_lost = false
@@ -165,8 +166,9 @@ pub fn Dispatcher.receive(
 
   edit peer = @roster.peer(from)
   if status.number <= peer.status.number { return }
-  is_news = not peer.is_present or status.differs_from(peer.status)
-  if not peer.is_present { out.record(:came_back(from)) }
+  was_silent = not peer.is_present
+  is_news = was_silent or status.differs_from(peer.status)
+  if was_silent { out.record(:came_back(from)) }
   peer.is_present = true
   peer.heard_at = now
   peer.status = status
@@ -177,6 +179,8 @@ pub fn Dispatcher.receive(
     if status.work is :finished(view, started) { @finish(view, from, started, edit out) }
     if status.work is :idle and status.order_number == order_number {
       @withdraw(from, :restart, edit out)
+    } else if was_silent and status.work.view() != @roster.peer(from).view() {
+      @withdraw(from, :came_back_without, edit out)
     }
 
     @review(now, edit out)

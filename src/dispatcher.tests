@@ -129,6 +129,6 @@ test "of two machines that should finish a view together, the first listed keeps
   _ = dispatcher.hear(20s, spare, 0, :idle)
   _ = dispatcher.woken(20001ms)
   expect dispatcher.jobs() == [0, 0]
-  _ = dispatcher.hear(21s, home, 0, :idle)
+  _ = dispatcher.hear(21s, home, 1, :copying(ViewId(0)))
   expect dispatcher.jobs() == [0, none]
 }

@@ -25,7 +25,12 @@ pub type Event =
   | outage_ended(Outage)
 
 // Why a view was taken off a machine.
-pub type Withdrawal = silence | restart | no_source(Asset) | overtaken_by(MachineId)
+pub type Withdrawal =
+  | silence
+  | restart
+  | came_back_without
+  | no_source(Asset)
+  | overtaken_by(MachineId)
 
 pub data Render { machine: MachineId, started: Duration, finished: Duration }
 

@@ -133,6 +133,7 @@ fn check_withdrawal(heard: Hearsay, now: Duration, view: ViewId, id: MachineId, 
       and heard.plan.outages.any(
         cut => cut.machine == id and cut.kind is :switched_off and cut.from < now
       )
+    :came_back_without => expect heard.machines[Int(id)].is_taken_off
     :no_source(asset) => expect heard.needs(view).has(asset) and not heard.is_reachable(asset)
     :overtaken_by(winner) => {
       expect winner != id and heard.machines[Int(winner)].job == view

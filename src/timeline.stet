@@ -42,6 +42,7 @@ fn explain_withdrawal(plan: Office, why: Withdrawal) -> Text {
   match why {
     :silence => "the machine may be gone"
     :restart => "the machine restarted and lost its work"
+    :came_back_without => "the machine came back without it"
     :no_source(asset) => "no machine within reach has {plan.file_name(asset)}"
     :overtaken_by(id) => "{plan.machine(id).name} is working on it too, and should finish first"
   }

@@ -51,6 +51,7 @@ test "a withdrawal gives its reason" {
   (why, words): (Withdrawal, Str) = each(
     (:silence, "the machine may be gone"),
     (:restart, "the machine restarted and lost its work"),
+    (:came_back_without, "the machine came back without it"),
     (:no_source(tower), "no machine within reach has tower@2"),
     (:overtaken_by(home), "home is working on it too, and should finish first"),
   )
