@@ -286,6 +286,40 @@ test "a view isn't told that its files are on a machine that was just sent to cl
   expect placements == [(1_000_000_000, :limit_passed)]
 }
 
+// So many messages are lost that `small` is given a second view before it's heard to have the file
+// that it copied for the first. The second view clears that file.
+test "a view isn't told that its files are on a machine that cleared them unheard" {
+  plan = office_file.parse("""
+    file tower@1 size=2MB
+    file park@1 size=2MB
+    file city@1 size=3MB
+    machine home disk=2MB link=80Mbps has=tower@1
+    machine store disk=2MB link=80Mbps has=park@1
+    machine archive disk=3MB link=80Mbps has=city@1
+    machine small disk=4MB link=80Mbps
+    view long1 needs=tower@1 takes=5m limit=0s
+    view long2 needs=park@1 takes=5m limit=0s
+    view long3 needs=city@1 takes=5m limit=0s
+    view a needs=city@1 takes=0s limit=10m
+    view b needs=park@1 takes=2s limit=10m
+    view c needs=tower@1 takes=2s limit=10m
+    view d needs=tower@1 takes=2s limit=10m
+    view e needs=tower@1 takes=0s limit=10m
+    view f needs=tower@1 takes=1s limit=0s
+    network loss=81% delay=1ms..512ms
+    """)
+
+  var world = World(plan, 7991)
+  while world.step(1m) is some(out) {
+    for event in out.events {
+      if event is :placed(view, offer, :has_files) {
+        disk = world.stations[Int(offer.machine)].disk
+        expect plan.view(view).needs.all(asset => disk.has(asset))
+      }
+    }
+  }
+}
+
 // Takes a step, having read from the agenda which message it delivers.
 fn World.watch_step(edit self) -> audit.Step? {
   next = @agenda.peek()?.happening
