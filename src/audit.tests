@@ -204,11 +204,16 @@ fn Auditor.observe(edit self, now: Duration, event: Event) {
   }
 }
 
-// This is held to the real disk. The dispatcher can foresee what one unconfirmed view will have
-// cleared there, but not what several will, since any of their orders may have been lost.
+// This is held to the real disk.
 fn Auditor.check_files_are_there(self, view: ViewId, id: MachineId) {
-  if @heard.machines[Int(id)].unconfirmed > 1 { return }
   expect @heard.needs(view).all(asset => @has(id, asset))
+}
+
+// Each wanted copy that the dispatcher counts on is really there, whichever orders have arrived.
+pub fn Auditor.check_beliefs(self, id: MachineId, is_counted_on: fn(Asset) -> Bool) {
+  for asset, _ in @heard.machines[Int(id)].status.copies {
+    if is_counted_on(asset) and not @has(id, asset) { expect not @heard.is_wanted(asset) }
+  }
 }
 
 // A view copies onto a machine that a queued view is ready to use only if it's overdue, and its

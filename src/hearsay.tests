@@ -5,10 +5,9 @@ import ./office { Asset, MachineId, Office, ViewId }
 import ./protocol { Order, Status, Transfer }
 
 // `status` is the newest one that has arrived, `job` is the view that the machine was given, and
-// `transfer` is what it was last told to copy for that view. `unconfirmed` counts the views that
-// it has been given since it last confirmed its newest order, and `clearing` has the wanted copies
-// that they leave no room for. `is_taken_off` says that the report has taken its view off it for
-// silence, and that it hasn't said since that it's working on that view.
+// `transfer` is what it was last told to copy for that view. `clearing` has the wanted copies
+// that its unconfirmed orders leave no room for. `is_taken_off` says that the report has taken its
+// view off it for silence, and that it hasn't said since that it's working on that view.
 pub data Heard {
   status: Status = Status { number: 0, order_number: 0, work: :idle, copies: Map() },
   heard_at: Duration = 0s,
@@ -17,7 +16,6 @@ pub data Heard {
   is_taken_off: Bool = false,
   transfer: Transfer? = none,
   order_number: Int = 0,
-  unconfirmed: Int = 0,
   clearing: Set<Asset> = Set(),
 }
 
@@ -36,10 +34,7 @@ pub fn Hearsay.hear(edit self, now: Duration, from: MachineId, status: Status) {
     heard.is_taken_off = false
   }
 
-  if status.order_number == heard.order_number {
-    heard.unconfirmed = 0
-    heard.clearing.clear()
-  }
+  if status.order_number == heard.order_number { heard.clearing.clear() }
 }
 
 pub fn Hearsay.note_order(edit self, to: MachineId, order: Order) {
@@ -61,7 +56,6 @@ pub fn Hearsay.observe(edit self, now: Duration, event: Event) {
       heard.job = view
       heard.is_taken_off = false
       heard.transfer = none
-      heard.unconfirmed += 1
       heard.clearing.extend(doomed)
     }
     :arranged(id, transfer) => @machines[Int(id)].transfer = transfer

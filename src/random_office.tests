@@ -101,3 +101,27 @@ pub fn shortage(seed: Int) -> Text {
   text.add("network loss={rng.below(3) * 20}% delay=1ms..{1 << rng.below(12)}ms\n")
   text
 }
+
+// Writes the file for an office that loses most of its messages. Its sources are busy and often
+// seem gone, so its small disks are given one view after another before they're heard from.
+pub fn churn(seed: Int) -> Text {
+  var rng = random.new(seed), text = ""
+  for number in 0..3 {
+    size = rng.between(1, 3)
+    text.add("file f{number}@1 size={size}MB\n")
+    text.add("machine home{number} disk={size}MB link=80Mbps has=f{number}@1\n")
+    text.add("view long{number} needs=f{number}@1 takes=5m limit=0s\n")
+  }
+
+  for number in 0..rng.between(1, 2) {
+    text.add("machine m{number} disk={rng.between(3, 5)}MB link=80Mbps\n")
+  }
+
+  for number in 0..rng.between(6, 12) {
+    needs = "f{rng.below(3)}@1"
+    text.add("view v{number} needs={needs} takes={rng.below(3)}s limit={rng.below(2) * 10}m\n")
+  }
+
+  text.add("network loss={rng.between(70, 90)}% delay=1ms..{1 << rng.below(13)}ms\n")
+  text
+}

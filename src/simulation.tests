@@ -339,6 +339,10 @@ fn audit_run(text: Str, seed: Int, is_reliable: Bool) {
       auditor.check_disk(id, world.stations[Int(id)].disk.copies)
     }
 
+    for peer in world.dispatcher.roster.peers {
+      auditor.check_beliefs(peer.id, asset => peer.will_keep(asset))
+    }
+
     // No machine of a reliable office is ever out of reach, so every original is a source.
     if is_reliable {
       expect not step.recorded.any(event => event is :went_silent(_))
@@ -370,6 +374,15 @@ test "every rule holds to the byte" (seed: u32) {
 
 test "every rule holds when copies outlive their originals" (seed: u32) {
   audit_run(random_office.shortage(seed), seed, false)
+}
+
+test "every rule holds when most messages are lost" (seed: u32) {
+  audit_run(random_office.churn(seed), seed, false)
+}
+
+test "every rule holds in enough lossy offices to meet the rare cases" {
+  set_time_limit(120s)
+  for seed in 0..300 { audit_run(random_office.churn(seed), seed, false) }
 }
 
 // In the last office, a copy is cleared before the dispatcher has heard that it's whole.
