@@ -37,11 +37,10 @@ None.
   unfinished view needs. It takes one only when it's overdue and no other idle machine has room.
   This goes by what the dispatcher has heard, less the copies that earlier views were sent to clear,
   even at the same instant.
-- A copy that a machine has been sent to clear doesn't make a view ready there or shorten its
-  estimate, until the machine says what it kept.
+- A copy doesn't make a view ready or shorten its estimate unless it's sure to survive every order
+  that its machine hasn't confirmed.
 - A reason gives what the dispatcher had heard and ordered by then, so the bytes that are really
-  copied can differ from it. Even "its files are already there" can be wrong, but only on a machine
-  that was given two or more earlier views since it last confirmed its newest order.
+  copied can differ from it. But "its files are already there" is always true of the disk.
 - A view's own machine keeps its files from the time that copying begins, but its sources are bound
   only by that rule on last copies. So an overdue view can clear the last copy of a file whose
   original is gone, and strand another view.

@@ -173,7 +173,7 @@ pub fn Dispatcher.receive(
   peer.heard_at = now
   peer.status = status
   order_number = peer.order.number
-  if status.order_number == order_number { peer.clearing.clear() }
+  if status.order_number == order_number { peer.spared = none }
 
   if is_news {
     if status.work is :finished(view, started) { @finish(view, from, started, edit out) }
@@ -357,7 +357,7 @@ fn Dispatcher.urgency(self, id: ViewId, now: Duration) -> (Int, Duration) {
   if deadline <= now { (0, deadline) } else { (1, 0s) }
 }
 
-// Whether one of these machines has all of the view's files, and hasn't been sent to clear any.
+// Whether one of these machines has all of the view's files, and is sure to keep them.
 fn Dispatcher.is_ready(self, id: ViewId, idle: [MachineId]) -> Bool {
   needs = @plan.view(id).needs
   idle.any(machine => needs.all(asset => @roster.peer(machine).will_keep(asset)))

@@ -5,9 +5,10 @@ import ./office { Asset, MachineId, Office, ViewId }
 import ./protocol { Order, Status, Transfer }
 
 // `status` is the newest one that has arrived, `job` is the view that the machine was given, and
-// `transfer` is what it was last told to copy for that view. `clearing` has the wanted copies
-// that its unconfirmed orders leave no room for. `is_taken_off` says that the report has taken its
-// view off it for silence, and that it hasn't said since that it's working on that view.
+// `transfer` is what it was last told to copy for that view. `is_taken_off` says that the report
+// has taken that view off it for silence, and that it hasn't said since that it's working on it.
+// Its disk `is_in_doubt` from when it's given a view until it confirms its newest order, and
+// `clearing` has the files that it may clear meanwhile.
 pub data Heard {
   status: Status = Status { number: 0, order_number: 0, work: :idle, copies: Map() },
   heard_at: Duration = 0s,
@@ -16,6 +17,7 @@ pub data Heard {
   is_taken_off: Bool = false,
   transfer: Transfer? = none,
   order_number: Int = 0,
+  is_in_doubt: Bool = false,
   clearing: Set<Asset> = Set(),
 }
 
@@ -34,7 +36,10 @@ pub fn Hearsay.hear(edit self, now: Duration, from: MachineId, status: Status) {
     heard.is_taken_off = false
   }
 
-  if status.order_number == heard.order_number { heard.clearing.clear() }
+  if status.order_number == heard.order_number {
+    heard.is_in_doubt = false
+    heard.clearing.clear()
+  }
 }
 
 pub fn Hearsay.note_order(edit self, to: MachineId, order: Order) {
@@ -56,6 +61,7 @@ pub fn Hearsay.observe(edit self, now: Duration, event: Event) {
       heard.job = view
       heard.is_taken_off = false
       heard.transfer = none
+      heard.is_in_doubt = true
       heard.clearing.extend(doomed)
     }
     :arranged(id, transfer) => @machines[Int(id)].transfer = transfer
@@ -125,16 +131,18 @@ pub fn Hearsay.last_copies(self, id: MachineId) -> List<Asset> {
   })
 }
 
-// The wanted copies that the machine has no room for beside this view's files. Last copies have the
-// first call on what room there is.
+// The files that the machine isn't sure to keep beside this view's. Last copies have the first call
+// on what room there is. If its disk is in doubt already, so is every copy after one that won't
+// fit.
 fn Hearsay.to_clear(self, id: MachineId, view: ViewId) -> List<Asset> {
-  var kept = @needs(view), doomed = List<Asset>()
-  for asset in @last_copies(id) + @machines[Int(id)].status.copies.keys() {
+  heard = @machines[Int(id)]
+  var kept = @needs(view) + @plan.machines[Int(id)].originals.keys()
+  for asset in @last_copies(id) + heard.status.copies.keys() {
     if not @is_wanted(asset) { continue }
-    if @has_room(id, kept + [asset]) { kept.push(asset) } else { doomed.push(asset) }
+    if @has_room(id, kept + [asset]) { kept.push(asset) } else if heard.is_in_doubt { break }
   }
 
-  doomed
+  @plan.views.flat_map(other => other.needs).filter(asset => not kept.has(asset))
 }
 
 pub fn Hearsay.is_reachable(self, asset: Asset) -> Bool {

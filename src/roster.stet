@@ -6,8 +6,8 @@ import ./protocol { Job, Order, Status, Transfer }
 import ./units { BytesPerSecond }
 
 // `status` is the newest one that has arrived, and `order` is what the machine should be doing.
-// `clearing` has the wanted copies that its orders leave no room for. They count as lost until a
-// status shows that it has the newest order, and so what it really kept.
+// While it has views that it hasn't confirmed, `spared` has the files that are sure to survive them
+// all. The rest count as lost until a status shows the newest order, and so what it really kept.
 pub data Peer {
   id: MachineId,
   machine: Machine,
@@ -15,7 +15,7 @@ pub data Peer {
   heard_at: Duration = 0s,
   status: Status = Status { number: 0, order_number: 0, work: :idle, copies: Map() },
   order: Order = Order {},
-  clearing: Set<Asset> = Set(),
+  spared: Set<Asset>? = none,
 }
 
 pub fn Peer.view(self) -> ViewId? { @order.job?.view }
@@ -33,34 +33,44 @@ pub fn Peer.lacks(self, asset: Asset) -> Size {
 
 pub fn Peer.can_serve(self, asset: Asset) -> Bool { @is_present and @lacks(asset) == 0 }
 
+fn Peer.may_clear(self, asset: Asset) -> Bool { @spared is some(spared) and not spared.has(asset) }
+
 fn Peer.will_lack(self, asset: Asset) -> Size {
-  if @clearing.has(asset) { asset.size } else { @lacks(asset) }
+  if @may_clear(asset) { asset.size } else { @lacks(asset) }
 }
 
-pub fn Peer.will_keep(self, asset: Asset) -> Bool { @can_serve(asset) and not @clearing.has(asset) }
+pub fn Peer.will_keep(self, asset: Asset) -> Bool { @can_serve(asset) and not @may_clear(asset) }
 
-// Notes which precious copies won't fit beside this job's files. A disk keeps them in their order.
+// Notes which files will survive this job. A disk keeps the precious ones that fit, in their order.
 pub fn Peer.expect_clearing(edit self, job: Job) {
-  kept = @machine.originals.union(Set.of(job.needs))
+  var kept = @machine.originals.union(Set.of(job.needs))
   var free = @machine.disk_size - office.total_size(kept.keys())
   for asset in job.precious {
     if kept.has(asset) { continue }
-    if asset.size <= free { free -= asset.size } else { @clearing.add(asset) }
+    if asset.size <= free {
+      kept.add(asset)
+      free -= asset.size
+    } else if @spared is not none {
+      // An earlier job may have cleared enough for this copy to fit, in place of any later one.
+      break
+    }
   }
+
+  @spared = if @spared is some(earlier) { earlier.intersection(kept) } else { kept }
 }
 
 // The machine that can send a file fastest, and the share of its link that one more copy would get.
 pub data Supply { asset: Asset, source: MachineId, speed: BytesPerSecond }
 
 // Its offer to copy what it lacks of these files, one after another, once it's free. That includes
-// any that it has been sent to clear.
+// any that it may have cleared.
 pub fn Peer.offer(self, supplies: [Supply], free_in: Estimate) -> Offer {
   claim result.machine == @id and result.free_in == free_in
 
-  // It offers to start without copying only if it was heard to have each file whole, and hasn't
-  // been sent to clear any.
+  // It offers to start without copying only if it was heard to have each file whole, and is sure to
+  // keep it.
   claim (result.copy_time == 0s) == every supply in supplies {
-    @is_known_to_have(supply.asset) and not @clearing.has(supply.asset)
+    @is_known_to_have(supply.asset) and if @spared is some(spared) { spared.has(supply.asset) }
   }
 
   var bytes = 0, copy_time = 0s

@@ -1,3 +1,5 @@
+import random
+import ./disk { Disk }
 import ./office_file
 import ./protocol { Job }
 
@@ -66,6 +68,29 @@ test "wanted copies are precious, and the last one within reach most of all" {
   expect roster.precious(first, _ => true) == [wood, tower]
   expect roster.last_copies(first, _ => true) == [wood]
   expect roster.precious(first, asset => asset == tower) == [tower]
+}
+
+// A real disk takes some of the jobs, as if the other orders were lost.
+test "a copy that's counted on survives whichever orders arrive" {
+  for seed in 0..3000 {
+    var rng = random.new(seed)
+    files = List.filled_by(6, number => Asset { number, size: rng.between(1, 5) })
+    machine = Machine { name: "m", disk_size: rng.between(10, 14), link: 1, originals: Set() }
+    var disk = Disk(machine), peer = Peer { id: first, machine }
+    for asset in files {
+      _ = disk.make_room([asset], [])
+      _ = disk.store(asset, 0, asset.size)
+    }
+
+    peer.status.copies = disk.copies
+    for _ in 0..3 {
+      precious = rng.sample(peer.status.copies.keys(), peer.status.copies.size)
+      job = Job { view: ViewId(0), needs: rng.sample(files, 2), render_time: 1m, precious }
+      peer.expect_clearing(job)
+      if rng.chance(0.7) { _ = disk.make_room(job.needs, job.precious) }
+      expect files.all(asset => disk.has(asset) or not peer.will_keep(asset))
+    }
+  }
 }
 
 test "a copy is the last one if the only other is about to be cleared" {
