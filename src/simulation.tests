@@ -212,6 +212,34 @@ test "the run ends when what a view needs is gone for good" {
     == [:no_machine_left]
 }
 
+// `left` sends the tower to `right`, and then clears that last copy for `f`. The park is gone by
+// then too, so no disk has a file that any view needs.
+test "the run doesn't end while the file that a view needs is on its way" {
+  result = run_office(
+    [
+      "file tower@1 size=1MB",
+      "file park@1 size=1MB",
+      "machine home disk=1MB link=80Mbps has=tower@1",
+      "machine store disk=1MB link=80Mbps has=park@1",
+      "machine left disk=1MB link=80Mbps",
+      "machine right disk=1MB link=80Mbps",
+      "view a needs=tower@1 takes=1s limit=0s",
+      "view b needs=tower@1 takes=1s limit=0s",
+      "view c needs=tower@1 takes=1s limit=0s at=200s",
+      "view d needs=tower@1 takes=0s limit=0s at=200s",
+      "view e needs=park@1 takes=20s limit=0s at=200s",
+      "view f needs=park@1 takes=0s limit=0s at=205s",
+      "off home at=100s",
+      "off store at=220s",
+      "network delay=1ms..15s",
+    ],
+    33,
+  )
+
+  expect result.finishes.last() == "d right 229"
+  expect result.ending.obstacles.keys() == [ViewId(4), ViewId(5)]
+}
+
 // Once `home` is gone, the tower is only on `small`, which has no room for the park beside it.
 test "a file's last copy is cleared only for a view that's past its limit" {
   (limit, is_stranded) = each(("1h", false), ("20s", true))
