@@ -125,3 +125,26 @@ pub fn churn(seed: Int) -> Text {
   text.add("network loss={rng.between(70, 90)}% delay=1ms..{1 << rng.below(13)}ms\n")
   text
 }
+
+// Writes the file for an office whose originals are lost as overdue views clear their last copies.
+// Its messages are slow, so many are still on their way when the disks run out of files.
+pub fn last_minute(seed: Int) -> Text {
+  var rng = random.new(seed)
+  """
+    file old@1 size=1MB
+    file new@1 size=1MB
+    machine archive disk=1MB link=80Mbps has=old@1
+    machine store disk=1MB link=80Mbps has=new@1
+    machine m0 disk=1MB link=80Mbps
+    machine m1 disk=1MB link=80Mbps
+    view early0 needs=old@1 takes=1s limit=0s
+    view early1 needs=old@1 takes=1s limit=0s
+    view late0 needs=old@1 takes={rng.below(3)}s limit=0s at=200s
+    view late1 needs=old@1 takes={rng.below(3)}s limit=0s at=200s
+    view new0 needs=new@1 takes=20s limit=0s at=200s
+    view new1 needs=new@1 takes=0s limit=0s at={rng.between(200, 210)}s
+    off archive at=100s
+    off store at={rng.between(205, 225)}s
+    network loss={rng.below(2) * 30}% delay=1ms..{rng.between(5, 20)}s
+    """
+}

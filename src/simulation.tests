@@ -381,6 +381,17 @@ fn audit_run(text: Str, seed: Int, is_reliable: Bool) {
   ending = world.ending()
   auditor.check_ending(world.now, results.text(plan, ending), ending.traffic)
   expect results.is_complete() == ending.obstacles.is_empty()
+  if not results.is_complete() { world.check_aftermath() }
+}
+
+// A view that the report gave up on wouldn't have finished if the run had gone on.
+fn World.check_aftermath(edit self) {
+  until = @now + 3m
+  loop {
+    @is_settled = false
+    out = @step(until) else return
+    expect not out.events.any(event => event is :finished(_, _))
+  }
 }
 
 test "every rule holds in a random office" (seed: u32) {
@@ -411,6 +422,11 @@ test "every rule holds when most messages are lost" (seed: u32) {
 test "every rule holds in enough lossy offices to meet the rare cases" {
   set_time_limit(120s)
   for seed in 0..300 { audit_run(random_office.churn(seed), seed, false) }
+}
+
+test "every rule holds when the last copies go while messages are on their way" {
+  set_time_limit(120s)
+  for seed in 0..300 { audit_run(random_office.last_minute(seed), seed, false) }
 }
 
 // In the last office, a copy is cleared before the dispatcher has heard that it's whole.
