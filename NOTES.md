@@ -55,5 +55,7 @@ None.
   finish, the first report counts. A machine that comes back without its view is idle.
 - A finish time is when the render ended, even if the dispatcher heard later. An image on a machine
   that never comes back doesn't count. Images take no disk space and no time to send.
+- The run ends once every view has finished or never can. A file isn't given up for lost while a piece
+  of it is on its way.
 - A view's bytes copied are those stored for it on any machine, including attempts that were dropped.
   The bytes "sent" also include pieces that were lost or not needed.

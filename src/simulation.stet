@@ -191,15 +191,28 @@ fn World.end_outage(edit self, outage: Outage, edit out: Outbox) {
   }
 }
 
-// This sees every disk, as no node can. It only decides when to end the run, and what to report.
+// This sees every disk and message, as no node can. It only decides when to end the run, and what
+// to report.
 fn World.obstacle(self, id: ViewId) -> Obstacle? {
   needs = @plan.view(id).needs
   if not @plan.machines.any(machine => machine.can_hold(needs)) { return :too_large }
   left = @plan.machine_ids().filter(machine => not @gone_for_good.has(machine))
   if not left.any(machine => @plan.machine(machine).can_hold(needs)) { return :no_machine_left }
-  :no_copy(
-    try needs.first_where(asset => not left.any(machine => @stations[Int(machine)].disk.has(asset)))
-  )
+  missing = needs.filter(asset => not left.any(machine => @stations[Int(machine)].disk.has(asset)))
+  if missing.all(asset => @is_help_on_its_way(id, asset)) { none } else { :no_copy(missing[0]) }
+}
+
+// A file's last copy may have been cleared after a piece of it was sent, or after the view was
+// drawn and the status that says so was sent.
+fn World.is_help_on_its_way(self, id: ViewId, asset: Asset) -> Bool {
+  @agenda.unordered().any(entry => {
+    :deliver(envelope) = entry.happening else return false
+    match envelope.message {
+      :piece(piece) => piece.asset == asset
+      :status(status) => status.work is :finished(view, _) and view == id
+      :order(_) | :request(_) => false
+    }
+  })
 }
 
 fn World.ending(self) -> Ending {
