@@ -70,6 +70,26 @@ test "two copies from one source share its link" {
   expect result.ending.traffic.file_bytes == 2_000_000_000
 }
 
+// `b` alone would copy the tower in 100s, but `c` is placed at the same instant and shares its
+// source.
+test "a wait allows for a copy that was placed at the same instant" {
+  result = run_office([
+    "file tower@1 size=1GB",
+    "machine home disk=1GB link=80Mbps has=tower@1",
+    "machine left disk=1GB link=80Mbps",
+    "machine right disk=1GB link=80Mbps",
+    "machine spare disk=1GB link=80Mbps",
+    "view a needs=tower@1 takes=1h limit=0s",
+    "view b needs=tower@1 takes=10s limit=0s",
+    "view c needs=tower@1 takes=1h limit=0s",
+    "view d needs=tower@1 takes=10s limit=1h",
+  ])
+
+  expect result.finishes[..2] == ["b left 209", "d left 219"]
+  expect result.events.first_where(event => event is :waits(_, _, _)) is some(:waits(_, busy, _))
+    and busy.starts_in() == 210s
+}
+
 test "a lossy network slows a copy, but each byte is stored once" {
   result = run_office(
     [
