@@ -5,9 +5,9 @@ import ./hearsay { Hearsay }
 import ./office { Asset, MachineId, ViewId }
 import ./placement { Offer, Reason }
 
-// When a busy machine should have finished its own view and those that wait for it, and the files
-// that they'll have brought.
-type Line { free_in: Duration, files: List<Asset> }
+// How long the views that wait for a busy machine should take there, and the files that they'll
+// bring.
+type Line { takes: Duration = 0s, files: List<Asset> = [] }
 
 // A reason to wait is given only once, so `holdups` has each queued view's latest. `lines` and
 // `passed`, the views that have had their turn, last for one round of choosing.
@@ -88,8 +88,8 @@ fn Reasons.check_holdup(edit self, heard: Hearsay, now: Duration, view: ViewId) 
       awaited = in_time.min_by(starts_in) else panic("no machine is due within the limit")
       expect awaited.machine == busy.machine
       expect best_idle_offer(heard, now, view) is some(idle) and starts_in(awaited) < idle.copy_time
-      edit line = @lines[awaited.machine]
-      line.free_in = starts_in(awaited) + heard.plan.views[Int(view)].render_time
+      edit line = @lines.get_or_insert(awaited.machine, Line {})
+      line.takes += awaited.copy_time + heard.plan.views[Int(view)].render_time
       line.files.extend(heard.needs(view))
     }
     else => panic("a view stays queued beside an idle machine, and no reason was given")
@@ -97,7 +97,7 @@ fn Reasons.check_holdup(edit self, heard: Hearsay, now: Duration, view: ViewId) 
 }
 
 fn Reasons.check_placement(
-  edit self,
+  self,
   heard: Hearsay,
   now: Duration,
   view: ViewId,
@@ -162,18 +162,14 @@ fn best_idle_offer(heard: Hearsay, now: Duration, view: ViewId) -> Offer? {
   idle_offers(heard, now, view).min_by(offer => offer.copy_time)
 }
 
-fn Reasons.busy_offers(edit self, heard: Hearsay, now: Duration, view: ViewId) -> List<Offer> {
+fn Reasons.busy_offers(self, heard: Hearsay, now: Duration, view: ViewId) -> List<Offer> {
   var offers = List<Offer>()
   for id in heard.plan.machine_ids() {
     job = heard.machines[Int(id)].job else continue
     if heard.machines[Int(id)].is_silent or not heard.fits(id, view) { continue }
-    if not @lines.has(id) {
-      @lines[id] = Line { free_in: free_in(heard, now, id), files: heard.needs(job) }
-    }
-
-    line = @lines[id]
-    files = heard.needs(view).filter(asset => not line.files.has(asset))
-    offers.push(estimate(heard, id, files, line.free_in))
+    line = @lines.get(id) else Line {}
+    files = heard.needs(view).filter(asset => not (heard.needs(job) + line.files).has(asset))
+    offers.push(estimate(heard, id, files, free_in(heard, now, id) + line.takes))
   }
 
   offers
