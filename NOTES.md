@@ -32,7 +32,6 @@ None.
 - A wait counts the views already waiting for that machine, and what the machine would still copy.
 - A tie between waiting and copying goes to copying, and one between machines to the first listed.
 - Estimates allow for link speeds and for other copies from the same source, but not for lost messages.
-  When views choose at the same instant, a busy machine's own copy is estimated once for them all.
 - A view avoids a machine that would have to clear the last copy within reach of a file that another
   unfinished view needs. It takes one only when it's overdue and no other idle machine has room.
   This goes by what the dispatcher has heard, less the copies that earlier views were sent to clear,

@@ -12,9 +12,9 @@ const missed_heartbeats = 10
 // What a view was last said to be waiting for, so that it's said only once.
 type Holdup = machine(MachineId) | file(Asset) | last_copy
 
-// When a busy machine should be free, and the files that it will have gained by then, counting the
-// views that chose to wait for it earlier in the same review.
-type Forecast { free_in: Estimate, gains: Set<Asset> }
+// The views that chose to wait for a busy machine earlier in the same review: how long they should
+// take there, and the files that it will have gained by then, counting its own view's.
+type Forecast { line_takes: Estimate = 0s, gains: Set<Asset> }
 
 // `upcoming` has the views that aren't submitted yet, with the next one last. `open` has those that
 // are submitted and unfinished, oldest first. `demand` counts how many of both need each file.
@@ -409,7 +409,7 @@ fn Dispatcher.consider(
     }
     :wait(awaited, passed_over) => {
       edit forecast = forecasts[awaited.machine]
-      forecast.free_in = awaited.starts_in() + view.render_time
+      forecast.line_takes += awaited.copy_time + view.render_time
       forecast.gains.extend(view.needs)
       if @note_holdup(id, :machine(awaited.machine)) {
         out.record(:waits(id, awaited, passed_over))
@@ -437,14 +437,9 @@ fn Dispatcher.busy_offers(
   for peer in @roster.peers {
     job = peer.order.job else continue
     if not peer.is_present or not peer.machine.can_hold(view.needs) { continue }
-    forecast = forecasts.get_or_insert_by(peer.id, () => Forecast {
-      free_in: @roster.free_in(peer.id, now),
-      gains: Set.of(job.needs),
-    })
-
-    offers.push(
-      peer.offer(supplies.filter(supply => not forecast.gains.has(supply.asset)), forecast.free_in)
-    )
+    forecast = forecasts.get_or_insert_by(peer.id, () => Forecast { gains: Set.of(job.needs) })
+    to_copy = supplies.filter(supply => not forecast.gains.has(supply.asset))
+    offers.push(peer.offer(to_copy, @roster.free_in(peer.id, now) + forecast.line_takes))
   }
 
   offers
