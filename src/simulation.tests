@@ -57,6 +57,22 @@ test "a view that has lost its machine takes its turn among the rest, as listed"
   expect result.finishes == ["b spare 160", "c spare 220", "a home 3600"]
 }
 
+// The city fits only on `home`, where its views keep going ahead of `small` for two hours.
+test "a wait counts the views ahead that fit no idle machine" {
+  limit = each("0s", "3h")
+  cities = List.filled_by(120, at => "view city{at} needs=city@1 takes=1m limit={limit}")
+  result = run_office([
+    "file tower@1 size=1GB",
+    "file city@1 size=50GB",
+    "machine home disk=90GB link=80Mbps has=tower@1,city@1",
+    "machine spare disk=9GB link=80Mbps",
+    cities.join("\n"),
+    "view small needs=tower@1 takes=1m limit=3h",
+  ])
+
+  expect result.finishes.first_where(line => line.starts_with("small")) == "small spare 160"
+}
+
 test "two copies from one source share its link" {
   result = run_office([
     two_machines,
