@@ -72,25 +72,43 @@ fn Reasons.pass_over(edit self, heard: Hearsay, now: Duration, views: [ViewId]) 
   for view in views.sorted_by(view => heard.turn(now, view)) {
     if @passed.has(view) { continue }
     @passed.add(view)
-    if not heard.idle_with_room(view).is_empty() { @check_holdup(heard, now, view) }
+    if heard.idle_with_room(view).is_empty() {
+      @line_up(heard, now, view)
+    } else {
+      @check_holdup(heard, now, view)
+    }
   }
+}
+
+// A view that can use no idle machine is waiting for a busy one. It will go there ahead of the
+// views that choose after it if it's overdue, or if it will be ready there.
+fn Reasons.line_up(edit self, heard: Hearsay, now: Duration, view: ViewId) {
+  if not heard.needs(view).all(asset => heard.is_reachable(asset)) { return }
+  soonest = @busy_offers(heard, now, view).min_by(starts_in) else return
+  if now >= heard.deadline(view) or soonest.bytes == 0 { @join_line(heard, view, soonest) }
+}
+
+fn Reasons.join_line(edit self, heard: Hearsay, view: ViewId, offer: Offer) {
+  edit line = @lines.get_or_insert(offer.machine, Line {})
+  line.takes += offer.copy_time + heard.plan.views[Int(view)].render_time
+  line.files.extend(heard.needs(view))
 }
 
 fn Reasons.check_holdup(edit self, heard: Hearsay, now: Duration, view: ViewId) {
   match @holdups.get(view) {
     some(:blocked(_, asset)) =>
       expect heard.needs(view).has(asset) and not heard.is_reachable(asset)
-    some(:held_back(_, _)) =>
+    some(:held_back(_, _)) => {
       expect now < heard.deadline(view) and idle_offers(heard, now, view) == []
+      @line_up(heard, now, view)
+    }
     some(:waits(_, busy, _)) => {
       in_time =
         @busy_offers(heard, now, view).filter(offer => now + offer.free_in < heard.deadline(view))
       awaited = in_time.min_by(starts_in) else panic("no machine is due within the limit")
       expect awaited.machine == busy.machine
       expect best_idle_offer(heard, now, view) is some(idle) and starts_in(awaited) < idle.copy_time
-      edit line = @lines.get_or_insert(awaited.machine, Line {})
-      line.takes += awaited.copy_time + heard.plan.views[Int(view)].render_time
-      line.files.extend(heard.needs(view))
+      @join_line(heard, view, awaited)
     }
     else => panic("a view stays queued beside an idle machine, and no reason was given")
   }
