@@ -30,6 +30,8 @@ None.
   3. The rest, which weigh waiting against copying.
 - A view doesn't wait for a machine that's expected after its limit. It copies at once.
 - A wait counts the views already waiting for that machine, and what the machine would still copy.
+  An earlier view that can use no idle machine counts where it would start soonest, if it's overdue
+  or needs no copy there.
 - A tie between waiting and copying goes to copying, and one between machines to the first listed.
 - Estimates allow for link speeds and for other copies from the same source, but not for lost messages.
 - A view avoids a machine that would have to clear the last copy within reach of a file that another

@@ -10,7 +10,7 @@
 0:10:18  fachada goes to cedro: its waiting limit has passed, so it accepts copying 9.2 GB (12m16s)
 0:13:15  saguão is done: peroba finished it at 0:13:15
 0:15:00  estudo waits: peroba would have to clear the last copy within reach of a file that another view needs
-0:19:08  estudo goes to peroba: copying 4.5 GB (6m) is no slower than waiting for jatobá (14m52s)
+0:19:08  estudo goes to peroba: copying 4.5 GB (6m) is no slower than waiting for jatobá (31m8s)
 0:26:00  galeria is done: jatobá finished it at 0:26:00
 0:26:00  terraço goes to jatobá: its waiting limit has passed, so it accepts copying 6.2 GB (8m16s)
 0:30:00  (ipê is switched on)

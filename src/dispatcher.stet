@@ -12,9 +12,20 @@ const missed_heartbeats = 10
 // What a view was last said to be waiting for, so that it's said only once.
 type Holdup = machine(MachineId) | file(Asset) | last_copy
 
-// The views that chose to wait for a busy machine earlier in the same review: how long they should
-// take there, and the files that it will have gained by then, counting its own view's.
-type Forecast { line_takes: Estimate = 0s, gains: Set<Asset> }
+// The views that wait for a busy machine, of those that have had their turn in this review: how
+// long they should take there, and the files that it will have gained by then, counting its own
+// view's.
+type Line { takes: Estimate = 0s, gains: Set<Asset> }
+
+// `unsorted` has the views that could use no idle machine, and haven't been put in a line yet. That
+// takes time, so it's left until another view needs an estimate.
+type Lines { by_machine: Map<MachineId, Line> = Map(), unsorted: List<ViewId> = [] }
+
+fn Lines.join(edit self, view: View, offer: Offer) {
+  edit line = @by_machine[offer.machine]
+  line.takes += offer.copy_time + view.render_time
+  line.gains.extend(view.needs)
+}
 
 // `upcoming` has the views that aren't submitted yet, with the next one last. `open` has those that
 // are submitted and unfinished, oldest first. `demand` counts how many of both need each file.
@@ -316,7 +327,7 @@ fn Dispatcher.place_waiting_views(edit self, now: Duration, edit out: Outbox) {
   underway =
     Set.of(@roster.peers.filter_map(peer => if peer.is_present { peer.view() } else { none }))
   queue = @open.filter(id => not underway.has(id)).sorted_by(id => @urgency(id, now))
-  var forecasts = Map<MachineId, Forecast>()
+  var lines = Lines {}
   groups = queue.chunks_by(id => @urgency(id, now))
 
   // An overdue view that could be placed is always among those whose turn is still to come.
@@ -334,7 +345,7 @@ fn Dispatcher.place_waiting_views(edit self, now: Duration, edit out: Outbox) {
       invariant @roster.idle_are(idle) and @owes_only(now, equals[at..] + unready + later)
 
       if @is_ready(id, idle) {
-        @consider(id, edit idle, now, edit forecasts, edit out)
+        @consider(id, edit idle, now, edit lines, edit out)
       } else {
         unready.push(id)
       }
@@ -345,7 +356,7 @@ fn Dispatcher.place_waiting_views(edit self, now: Duration, edit out: Outbox) {
     for at, id in unready {
       invariant @roster.idle_are(idle) and @owes_only(now, unready[at..] + later)
 
-      @consider(id, edit idle, now, edit forecasts, edit out)
+      @consider(id, edit idle, now, edit lines, edit out)
       if idle.is_empty() { return }
     }
   }
@@ -369,7 +380,7 @@ fn Dispatcher.consider(
   id: ViewId,
   edit idle: List<MachineId>,
   now: Duration,
-  edit forecasts: Map<MachineId, Forecast>,
+  edit lines: Lines,
   edit out: Outbox,
 ) {
   proved require @roster.idle_are(idle)
@@ -383,7 +394,11 @@ fn Dispatcher.consider(
 
   view = @plan.view(id)
   var candidates = idle.filter(machine => @plan.machine(machine).can_hold(view.needs))
-  if candidates.is_empty() { return }
+  if candidates.is_empty() {
+    lines.unsorted.push(id)
+    return
+  }
+
   if @roster.first_unreachable(view.needs) is some(asset) {
     if @note_holdup(id, :file(asset)) { out.record(:blocked(id, asset)) }
     return
@@ -396,21 +411,21 @@ fn Dispatcher.consider(
     candidates = harmless
   } else if now < view.deadline() {
     if @note_holdup(id, :last_copy) { out.record(:held_back(id, candidates[0])) }
+    lines.unsorted.push(id)
     return
   }
 
+  @line_up(now, edit lines)
   supplies = @roster.supplies(view.needs)
   idle_offers = candidates.map(machine => @roster.peer(machine).offer(supplies, 0s))
-  busy_offers = @busy_offers(view, supplies, now, edit forecasts)
+  busy_offers = @busy_offers(view, supplies, now, edit lines)
   match placement.choose(idle_offers, busy_offers, view.deadline() - now) {
     :place(offer, reason) => {
       @place(id, offer, reason, edit out)
       idle.retain(machine => machine != offer.machine)
     }
     :wait(awaited, passed_over) => {
-      edit forecast = forecasts[awaited.machine]
-      forecast.line_takes += awaited.copy_time + view.render_time
-      forecast.gains.extend(view.needs)
+      lines.join(view, awaited)
       if @note_holdup(id, :machine(awaited.machine)) {
         out.record(:waits(id, awaited, passed_over))
       }
@@ -426,20 +441,32 @@ fn Dispatcher.keeps_last_copies(self, id: MachineId, view: View) -> Bool {
   @plan.machine(id).can_hold(view.needs + last)
 }
 
+// Each unsorted view waits for the machine on which it would start soonest. It's counted there only
+// if it's overdue or will be ready there, since a later view might otherwise choose before it.
+fn Dispatcher.line_up(self, now: Duration, edit lines: Lines) {
+  for id in replace(edit lines.unsorted, []) {
+    view = @plan.view(id)
+    if @roster.first_unreachable(view.needs) is not none { continue }
+    offers = @busy_offers(view, @roster.supplies(view.needs), now, edit lines)
+    soonest = offers.min_by(offer => offer.starts_in()) else continue
+    if now >= view.deadline() or soonest.bytes == 0 { lines.join(view, soonest) }
+  }
+}
+
 fn Dispatcher.busy_offers(
   self,
   view: View,
   supplies: [Supply],
   now: Duration,
-  edit forecasts: Map<MachineId, Forecast>,
+  edit lines: Lines,
 ) -> List<Offer> {
   var offers = List<Offer>()
   for peer in @roster.peers {
     job = peer.order.job else continue
     if not peer.is_present or not peer.machine.can_hold(view.needs) { continue }
-    forecast = forecasts.get_or_insert_by(peer.id, () => Forecast { gains: Set.of(job.needs) })
-    to_copy = supplies.filter(supply => not forecast.gains.has(supply.asset))
-    offers.push(peer.offer(to_copy, @roster.free_in(peer.id, now) + forecast.line_takes))
+    line = lines.by_machine.get_or_insert_by(peer.id, () => Line { gains: Set.of(job.needs) })
+    to_copy = supplies.filter(supply => not line.gains.has(supply.asset))
+    offers.push(peer.offer(to_copy, @roster.free_in(peer.id, now) + line.takes))
   }
 
   offers
