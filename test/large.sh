@@ -25,3 +25,18 @@ awk 'BEGIN {
 "$PROGRAM" office > report
 grep -q '^Finished 2,000 of 2,000 views' report
 test "$(grep -c ' is done: ' report)" = 2000
+
+# The largest files on the fastest links. Each view clears the one before's file and copies its own,
+# so the bytes add up to more than 64 bits hold.
+awk 'BEGIN {
+  print "file f0@1 size=500TB\nfile f1@1 size=500TB"
+  print "machine store disk=1000TB link=8000000Gbps has=f0@1,f1@1"
+  print "machine small disk=500TB link=8000000Gbps"
+  print "view long needs= takes=12h limit=0s"
+  for (view = 0; view < 20000; view++) {
+    printf "view v%d needs=f%d@1 takes=0s limit=0s at=%ds\n", view, view % 2, 1 + view * 2
+  }
+}' > office
+
+"$PROGRAM" office > report
+grep -q '^Copied 10,000,000,000,000,000,000 bytes (10000000 TB), and sent 10000000 TB' report
