@@ -105,7 +105,7 @@ fn Ledger.check_totals(self, bytes_line: Str, messages_line: Str, traffic: Traff
 }
 
 // Whether this is `bytes`, rounded to two places.
-fn is_about(number: Str, symbol: Str, bytes: Int) -> Bool {
+fn is_about(number: Str, symbol: Str, bytes: i128) -> Bool {
   unit = F64(1000.pow(["B", "kB", "MB", "GB", "TB"].find(symbol) else return false))
   number.to_float() is some(amount) and (amount - F64(bytes) / unit).abs() < 0.00501
 }

@@ -16,7 +16,7 @@ type Link {
 // The piece that was last sent to a machine.
 type Incoming { source: MachineId, piece: Piece, due: Duration }
 
-pub data Traffic { messages: Int = 0, lost: Int = 0, file_bytes: Int = 0 }
+pub data Traffic { messages: Int = 0, lost: Int = 0, file_bytes: i128 = 0 }
 
 pub type Network {
   conditions: Conditions,

@@ -6,7 +6,7 @@ import ./simulation { Ending, Obstacle }
 import ./units { format_clock, format_size }
 
 // `copied` counts the bytes stored for the view on any machine, even one that didn't finish it.
-type Row { render: Render? = none, copied: Int = 0 }
+type Row { render: Render? = none, copied: i128 = 0 }
 
 pub type Report { rows: List<Row> }
 
@@ -34,7 +34,7 @@ pub fn Report.text(self, plan: Office, ending: Ending) -> Text {
 
   copied = @rows.sum(row => row.copied)
   traffic = ending.traffic
-  text.add(".\nCopied {copied.with_commas()} bytes ({format_size(copied)}), ")
+  text.add(".\nCopied {copied.text().with_commas()} bytes ({format_size(copied)}), ")
   text.add("and sent {format_size(traffic.file_bytes)} to do so.\n")
   text.add(
     "The network lost {traffic.lost.with_commas()} of {traffic.messages.with_commas()} messages."
@@ -55,7 +55,7 @@ fn Report.view_table(self, plan: Office) -> Text {
       ["-", "-", "-"]
     }
 
-    cells.push([plan.view(ViewId(at)).name] + outcome + [row.copied.with_commas()])
+    cells.push([plan.view(ViewId(at)).name] + outcome + [row.copied.text().with_commas()])
   }
 
   unicode.format_table(cells, [:left, :left, :right, :right, :right])

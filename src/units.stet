@@ -1,7 +1,8 @@
 // Sizes, link speeds and times: their ranges, and how people write and read them.
 import time
 
-// These ranges are far beyond any office's. They keep sums of sizes and times from overflowing.
+// These ranges are far beyond any office's. They keep sums of sizes and times from overflowing. A
+// file can be copied any number of times, though, so a run's bytes are added up in an i128.
 pub const max_bytes = 1_000_000_000_000_000
 pub const max_time = 365 * 24h
 
@@ -54,7 +55,7 @@ pub fn transfer_time(bytes: Size, speed: BytesPerSecond) -> Duration {
 }
 
 // Rounds to two places, as in "1.25 GB".
-pub fn format_size(bytes: Int) -> Text {
+pub fn format_size(bytes: i128) -> Text {
   unit = SizeUnit.all.first_where(unit => bytes >= unit.bytes) else SizeUnit.byte
   amount = (F64(bytes) / F64(unit.bytes)).to_fixed(2).trim_suffix("0").trim_suffix("0")
   "{amount.trim_suffix(".")} {unit.symbol}"
