@@ -60,7 +60,7 @@ The proofs start from the office once its file has been read, and stop before an
 
 - From the moment that a view starts until it ends, its machine has the whole of every file version
   that the office lists for that view. So none of them is cleared meanwhile, whichever messages are
-  lost, repeated or late.
+  lost, repeated or late. A workstation has a finished image only of a view that it was rendering.
 - A workstation's originals are never cleared, and its disk never holds more than its size.
 - A copy grows only by the piece that continues it, so it has no gaps and counts no byte twice. A
   workstation answers a request for a piece only if it has the whole file.

@@ -35,6 +35,12 @@ pub type Workstation {
   claim if @task is :rendering(job, _) {
     every asset in job.needs { @disk.has(asset) }
   }
+  // It has an image only of a view that it was rendering, so none gets around the rule above.
+  claim every method {
+    if @task is :finished(view, started) and @task != (old self).task {
+      (old self).task is :rendering(job, began) and job.view == view and began == started
+    }
+  }
   // Only a message gives it a job, or changes the one that it has.
   claim every method except [receive, obey, accept] {
     job_of(@task) is none or job_of(@task) == job_of((old self).task)
@@ -56,6 +62,11 @@ pub fn Workstation.alarm(self) -> Duration {
 }
 
 pub fn Workstation.wake(edit self, now: Duration, edit out: Outbox) {
+  // A render ends when its time is up, and no sooner.
+  claim if (old self).task is :rendering(job, started) {
+    (@task is :finished(_, _)) == (now >= started + job.render_time)
+  }
+
   if @task is :rendering(job, started) and now >= started + job.render_time {
     out.record(:drawn(@id, job.view))
     @task = :finished(job.view, started)
