@@ -434,7 +434,7 @@ fn Dispatcher.consider(
   }
 }
 
-fn Dispatcher.is_wanted(self, asset: Asset) -> Bool { (@demand.get(asset) else 0) > 0 }
+fn Dispatcher.is_wanted(self, asset: Asset) -> Bool { @demand[asset] > 0 }
 
 fn Dispatcher.keeps_last_copies(self, id: MachineId, view: View) -> Bool {
   last = @roster.last_copies(id, asset => @is_wanted(asset) and not view.needs.has(asset))

@@ -156,7 +156,7 @@ pub fn Roster.next_transfer(self, id: MachineId) -> Transfer? {
 // How long this machine should take to finish its job, including any copying.
 pub fn Roster.free_in(self, id: MachineId, now: Duration) -> Estimate {
   peer = @peer(id)
-  job = peer.order.job else return 0s
+  job = peer.order.job else panic("only a busy machine is asked about")
   if peer.status.work is :rendering(view, started) and view == job.view {
     return max(started + job.render_time - now, 0s)
   }
