@@ -138,6 +138,15 @@ fn Auditor.is_last_wanted_copy(self, machine: MachineId, asset: Asset) -> Bool {
   holders == [machine] and @heard.is_wanted(asset)
 }
 
+// This leaves out a copy that an earlier order may still clear, if that order was excused.
+fn Auditor.guard_copies(edit self, id: MachineId) {
+  guarded = @heard.machines[Int(id)].status.copies.keys().filter(asset => {
+    @heard.keeps(id, asset) or (@heard.has(id, asset) and @machines[Int(id)].guarded.has(asset))
+  })
+
+  @machines[Int(id)].guarded = Set.of(guarded)
+}
+
 // An overdue view may clear any copy, and a machine that falls silent takes its own out of reach.
 // Either can remove a copy that the views already placed were relying on.
 fn Auditor.excuse_stranding(edit self) {
@@ -184,8 +193,7 @@ fn Auditor.observe(edit self, now: Duration, event: Event) {
       @check_copying(now, view, id)
       @check_turn(now, view, id)
       expect @heard.queued(now).has(view) and @heard.is_idle(id) and @heard.fits(id, view)
-      copies = @heard.machines[Int(id)].status.copies.keys()
-      @machines[Int(id)].guarded = Set.of(copies.filter(asset => @heard.has(id, asset)))
+      @guard_copies(id)
       if @heard.deadline(view) <= now { @excuse_stranding() }
     }
     :finished(view, render) => {

@@ -460,6 +460,23 @@ test "every rule holds in enough lossy offices to meet the rare cases" {
   for seed in 0..300 { audit_run(random_office.churn(seed), seed, false) }
 }
 
+// `m0` is given an overdue view that clears a last copy, and then another before that order
+// arrives.
+test "every rule holds when an overdue view's order arrives after the next was given" {
+  outages = """
+    off home1 at=55s for=7s
+    off m0 at=65s for=21s
+    unplug home0 at=16s for=52s
+    unplug home0 at=90s for=8s
+    off home2 at=207s for=43s
+    unplug home2 at=33s for=48s
+    off home1 at=123s
+    unplug home1 at=202s for=59s
+    """
+
+  audit_run(random_office.churn(114_484) + outages, 114_484, false)
+}
+
 test "every rule holds when the last copies go while messages are on their way" {
   set_time_limit(120s)
   for seed in 0..300 { audit_run(random_office.last_minute(seed), seed, false) }
