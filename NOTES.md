@@ -1,7 +1,15 @@
 # Notes
 
 ## Open questions
-None.
+- **Should estimates allow for slow messages and for uneven sharing?** They go by link speeds alone,
+  and share a source's link evenly. But a machine asks for a second's worth of a file at a time, and
+  waits for it. So with `delay=1s`, a copy that's put at 2m40s takes 8m. It takes as long on a 100Mbps
+  machine whose 1Gbps source also serves three fast ones. The alternative is to put both in the
+  estimates, which would make views wait more and copy less.
+- **Should a machine keep its source for a piece that it has already asked for?** It moves at once to
+  a source with more speed to spare, and asks again, so that piece is sent twice. Five machines that
+  each copy 1,000 textures of 5 MB store 25 GB and send 45 GB, with no message lost. The alternative
+  is to change source only between pieces, which would shift the times in many reports.
 
 ## Rules that must always hold
 1. A view starts only with every exact file version that it named, whole.
@@ -33,7 +41,8 @@ None.
   An earlier view that can use no idle machine counts where it would start soonest, if it's overdue
   or needs no copy there.
 - A tie between waiting and copying goes to copying, and one between machines to the first listed.
-- Estimates allow for link speeds and for other copies from the same source, but not for lost messages.
+- Estimates allow for link speeds and for other copies from the same source, but not for lost or slow
+  messages.
 - A view avoids a machine that would have to clear the last copy within reach of a file that another
   unfinished view needs. It takes one only when it's overdue and no other idle machine has room.
   This goes by what the dispatcher has heard, less the copies that earlier views were sent to clear,

@@ -22,7 +22,8 @@ message, and a seed always gives the same run. `--until` stops the run after tha
 ## Describing an office
 
 Write one thing on each line, and list files and machines before the lines that name them. Names
-have no spaces, `#` begins a comment, and `-` in place of the file's name reads standard input.
+have no spaces, and a word that starts with `#` begins a comment. `-` in place of the file's name reads
+standard input.
 
     file torre.3dm@8 size=6.2GB
     file concreto.tex@2 size=300MB
@@ -42,9 +43,9 @@ have no spaces, `#` begins a comment, and `-` in place of the file's name reads 
 | `off` | A power cut. The machine keeps its disk, but loses the render that it was drawing | `for`: it never comes back |
 | `unplug` | A network cut. The machine carries on alone | `for`: it never comes back |
 
-Sizes are in B, kB, MB, GB or TB, and speeds in kbps, Mbps or Gbps, all in powers of 1,000. Times run
-from `0s` to `365d`, as in `1h30m`. The files may add up to 1000TB. [NOTES.md](NOTES.md) has the finer
-rules.
+Sizes are in B, kB, MB, GB or TB, and speeds in kbps, Mbps or Gbps, all in powers of 1,000 and with
+up to three decimal places. Percentages are whole numbers. Times run from `0s` to `365d`, as in `1h30m`,
+and delays from `1ms`. The files may add up to 1000TB. [NOTES.md](NOTES.md) has the finer rules.
 
 ## How it works
 
@@ -77,19 +78,23 @@ The proofs start from the office once its file has been read, and stop before an
 ## What's only tested
 
 - That the simulation wakes the dispatcher when it asks, that its orders reach the machines, and that
-  its records follow the statuses and silences.
+  its records follow the statuses and silences. That includes freeing a machine that comes back without
+  its view, and counting only on copies that are really there.
 - The estimates, and which machines a view weighs while it's within its limit.
 - The order in which views choose, and so that none copies onto a machine that a queued view is ready
   to use, unless it's longer overdue.
 - That only an overdue view is sent to clear the last known copy of a file that another view needs.
 - The reasons for waiting and for taking a view off a machine.
-- That every view finishes if its files and a machine with room are left, despite lost messages and outages.
+- That every view finishes if its files and a machine with room are left, despite lost messages and outages,
+  and that the run doesn't end while one still could.
 - Reading the office's file, the network's speeds, and the report's words, times and bytes.
 
 Beside examples, the tests run random offices past an auditor (src/audit.tests) that calls none of the
 nodes' code. It follows every message and disk, works out each estimate and reason again, and compares
 the printed table with its own account. The bytes "sent" are only held between bounds there. A script
-runs an office of 50 machines and 2,000 views, which takes a few seconds.
+runs an office of 50 machines and 2,000 views, which takes a few seconds, and one with the largest
+files and speeds. A run's time grows with the square of the files in a view: 20 views that each need
+1,000 files take 2 seconds, and with 4,000 files they take 45.
 
 ## What's checked at run time
 
