@@ -94,7 +94,7 @@ nodes' code. It follows every message and disk, works out each estimate and reas
 the printed table with its own account. The bytes "sent" are only held between bounds there. A script
 runs an office of 50 machines and 2,000 views, which takes a few seconds, and one with the largest
 files and speeds. A run's time grows with the square of the files in a view: 20 views that each need
-1,000 files take 2 seconds, and with 4,000 files they take 45.
+1,000 files take 2 seconds, and with 4,000 files they take about 50.
 
 ## What's checked at run time
 
