@@ -1,15 +1,10 @@
 # Notes
 
 ## Open questions
-- **Should estimates allow for slow messages and for uneven sharing?** They go by link speeds alone,
-  and share a source's link evenly. But a machine asks for a second's worth of a file at a time, and
-  waits for it. So with `delay=1s`, a copy that's put at 2m40s takes 8m. It takes as long on a 100Mbps
-  machine whose 1Gbps source also serves three fast ones. The alternative is to put both in the
-  estimates, which would make views wait more and copy less.
-- **Should a machine keep its source for a piece that it has already asked for?** It moves at once to
-  a source with more speed to spare, and asks again, so that piece is sent twice. Five machines that
-  each copy 1,000 textures of 5 MB store 25 GB and send 45 GB, with no message lost. The alternative
-  is to change source only between pieces, which would shift the times in many reports.
+- **Should a view move off the only machine that has one of its files?** It does, as the ticket on
+  moves doesn't rule it out. But the machine is idle at once, so by rule 3 an overdue view can take it
+  and clear that file before it's copied. If the original is gone for good, the view that moved then
+  never finishes, though it would have by staying. The alternative is to keep such a view where it is.
 
 ## Rules that must always hold
 1. A view starts only with every exact file version that it named, whole.
@@ -25,6 +20,10 @@
 7. A view within its limit is never sent to copy onto a machine that the dispatcher knows to have all
    the files of a queued view. Nor is an overdue view, if that queued view's limit passed at the same
    moment or earlier.
+8. A view that the dispatcher has heard to be rendering on its machine never moves.
+9. A view never moves to a machine that it has moved off.
+
+Moves break none of these rules, whichever messages are lost, repeated or late.
 
 ## Other rules
 - A waiting limit counts from the view's submission, and doesn't start again when it's reassigned.
@@ -41,8 +40,10 @@
   An earlier view that can use no idle machine counts where it would start soonest, if it's overdue
   or needs no copy there.
 - A tie between waiting and copying goes to copying, and one between machines to the first listed.
-- Estimates allow for link speeds and for other copies from the same source, but not for lost or slow
-  messages.
+- Estimates go by link speeds, and share a source's link evenly among its copies. They don't allow for
+  lost or slow messages, or for uneven sharing.
+- A machine changes at once to a source with more speed to spare, and asks it for the piece that it's
+  waiting for. So that piece may be sent twice.
 - A view avoids a machine that would have to clear the last copy within reach of a file that another
   unfinished view needs. It takes one only when it's overdue and no other idle machine has room.
   This goes by what the dispatcher has heard, less the copies that earlier views were sent to clear,
@@ -69,3 +70,29 @@
   of it is on its way.
 - A view's bytes copied are those stored for it on any machine, including attempts that were dropped.
   The bytes "sent" also include pieces that were lost or not needed.
+
+## Other rules, for an office with a `moves` line
+- A view can move, overdue or not, while its machine is within reach and hasn't been heard to start
+  rendering it. That goes by the machine's newest status, so a render that it's heard to have lost
+  doesn't count.
+- It moves if its estimated copy on an idle machine is shorter, by `saving` or more, than the estimated
+  rest of its copy where it is. Its own copy doesn't compete for a source in either figure.
+- It takes the idle machine with the shortest copy, and a tie goes to the first listed. It leaves out
+  any that can't hold its files, that it has moved off, or that would have to clear the last copy within
+  reach of a file that another unfinished view needs, even if it's overdue.
+- Moves are weighed whenever the dispatcher looks over its queue, even an empty one. That's when a view
+  is submitted or reaches its limit, when a machine goes silent or comes back, and when a status tells
+  of more than a copy's progress.
+- Queued views choose first, and moves use the machines left idle. The view that saves most moves first,
+  and ties go by time of submission and then by listed order.
+- The machine that a view leaves is idle at once. After each move, at the same instant, the queued views
+  choose again, and then the next move is weighed with fresh estimates. So a view can be placed and
+  moved at one instant.
+- Each of the two machines hears of a move in one order, which is repeated like any other. The old one
+  drops the view, even if it has just started it unheard, and keeps what it copied. If it finishes the
+  view before it hears, the first report counts.
+- A view that's queued again, as when its new machine disappears, may be placed on any machine,
+  including one that it moved off. That isn't a move.
+- A move prints one line, in place of "is taken off" and "goes to".
+- The bytes "left behind" are all those stored for a view, before or after the move, on machines that it
+  moved off and didn't finish on. It finished only on the machine whose report counted.
