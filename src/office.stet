@@ -44,12 +44,15 @@ pub data Conditions {
   max_delay: Duration = 1ms,
 }
 
+// `least_saving` is how much copying time a view has to save by moving to another machine. No view
+// moves if it's none.
 pub data Office {
   file_names: List<Text> = [],
   machines: List<Machine> = [],
   views: List<View> = [],
   outages: List<Outage> = [],
   conditions: Conditions = Conditions {},
+  least_saving: Duration? = none,
 }
 
 pub fn Office.machine(self, id: MachineId) -> read Machine { @machines[Int(id)] }

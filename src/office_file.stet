@@ -139,6 +139,16 @@ fn Reader.set_network(edit self, edit fields: Fields) {
   }
 }
 
+fn Reader.set_moves(edit self, edit fields: Fields) {
+  if @office.least_saving is not none { fail bad_line("moves are described twice") }
+  text = fields.required("saving")
+  if units.parse_time(text) is some(saving) and saving >= 1s {
+    @office.least_saving = saving
+  } else {
+    fail bad_line("expected a saving from 1s to 365d, but found {text}")
+  }
+}
+
 fn Reader.add_line(edit self, line: Str) {
   words = line.words().list()
   content = words[..words.find_where(word => word.starts_with("#")) else words.size]
@@ -147,7 +157,7 @@ fn Reader.add_line(edit self, line: Str) {
   }
 
   keyword = content.first() else return
-  field_start = if keyword == "network" { 1 } else { 2 }
+  field_start = if keyword is "network" | "moves" { 1 } else { 2 }
   if content.size < field_start { fail bad_line("expected a name after {keyword}") }
   name = content[field_start - 1]
   if name.has('=') { fail bad_line("expected a name after {keyword}") }
@@ -160,8 +170,10 @@ fn Reader.add_line(edit self, line: Str) {
     "off" => @add_outage(:switched_off, name, edit fields)
     "unplug" => @add_outage(:unplugged, name, edit fields)
     "network" => @set_network(edit fields)
-    else =>
-      fail bad_line("expected file, machine, view, network, off or unplug, but found {keyword}")
+    "moves" => @set_moves(edit fields)
+    else => fail bad_line(
+      "expected file, machine, view, network, moves, off or unplug, but found {keyword}"
+    )
   }
 
   if fields.unread.first() is some(field) { fail bad_line("{keyword} doesn't take {field.0}=") }

@@ -64,7 +64,13 @@ test "each mistake is reported with its line" {
       "network delay=2s..1s",
       "expected delays of at least 1ms, the shorter first, but found 2s..1s",
     ),
-    ("print b", "expected file, machine, view, network, off or unplug, but found print"),
+    ("moves", "saving= is missing"),
+    ("moves 2m", "expected key=value, but found 2m"),
+    ("moves saving=0s", "expected a saving from 1s to 365d, but found 0s"),
+    ("moves saving=999ms", "expected a saving from 1s to 365d, but found 999ms"),
+    ("moves saving=365d1s", "expected a saving from 1s to 365d, but found 365d1s"),
+    ("moves saving=2m at=1m", "moves doesn't take at="),
+    ("print b", "expected file, machine, view, network, moves, off or unplug, but found print"),
   )
 
   expect parse("{start}\n{line}") fails Mistake { line_number: 6, message: _ }
@@ -78,8 +84,15 @@ test "the network is described only once" {
   expect parse("network\nnetwork") fails Mistake { line_number: 2, .. }
 }
 
+test "moves are described once, anywhere in the office" {
+  expect parse("moves saving=1s\n{start}").least_saving == 1s
+  expect parse("{start}\nmoves saving=365d").least_saving == 365 * 24h
+  expect parse("moves saving=1m\nmoves saving=1m") fails Mistake { line_number: 2, .. }
+}
+
 test "a damaged file is read or refused, without a panic" (position: u16, new_byte: u8?) {
-  var input = copy "{start}\nnetwork loss=5% delay=2ms..1s\noff ipê at=1m for=2m".bytes
+  var input =
+    copy "{start}\nnetwork loss=5% delay=2ms..1s\noff ipê at=1m for=2m\nmoves saving=2m".bytes
   index = Int(position) % input.size
   if new_byte is some(byte) { input[index] = byte } else { input.truncate(index) }
   _ = parse(input.utf8_lossy()) catch e {
