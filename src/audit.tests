@@ -208,6 +208,7 @@ fn Auditor.observe(edit self, now: Duration, event: Event) {
       @machines[Int(outage.machine)].is_off = false
     }
     :waits(_, _, _) | :blocked(_, _) | :held_back(_, _) | :arranged(_, _) => {}
+    :moved(_) => panic("no audited office has a moves line")
     :withdrawn(_, _, _) | :came_back(_) => {}
   }
 }

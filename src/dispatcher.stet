@@ -2,9 +2,9 @@
 // sends a new order to each workstation that should be doing something else.
 import ./events { Outbox, Render, Withdrawal }
 import ./office { Asset, MachineId, Office, View, ViewId }
-import ./placement { Estimate, Offer, Reason }
+import ./placement { Estimate, Move, Offer, Reason }
 import ./protocol { Job, Status }
-import ./roster { Roster, Supply }
+import ./roster { Peer, Roster, Supply }
 
 // How many heartbeats a machine may miss before it's taken to have disappeared.
 const missed_heartbeats = 10
@@ -29,6 +29,7 @@ fn Lines.join(edit self, view: View, offer: Offer) {
 
 // `upcoming` has the views that aren't submitted yet, with the next one last. `open` has those that
 // are submitted and unfinished, oldest first. `demand` counts how many of both need each file.
+// `moved_off` pairs each view that has moved with each machine that it left.
 pub type Dispatcher {
   pub readonly plan: Office,
   pub readonly roster: Roster,
@@ -36,6 +37,7 @@ pub type Dispatcher {
   open: List<ViewId> = [],
   demand: Map<Asset, Int>,
   holdups: Map<ViewId, Holdup> = Map(),
+  moved_off: Set<(ViewId, MachineId)> = Set(),
   changed_orders: Set<MachineId> = Set(),
   review_at: Duration? = 0s,
   roll_call_at: Duration = 0s,
@@ -252,6 +254,10 @@ fn Dispatcher.review(edit self, now: Duration, edit out: Outbox) {
   @withdraw_second_attempts(now, edit out)
   for id in @plan.machine_ids() { @arrange_transfer(id, edit out) }
   @place_waiting_views(now, edit out)
+  while @best_move() is some(move) {
+    @make_move(move, edit out)
+    @place_waiting_views(now, edit out)
+  }
 
   for id in replace(edit @changed_orders, Set()) {
     @roster.peer(id).order.number += 1
@@ -421,7 +427,8 @@ fn Dispatcher.consider(
   busy_offers = @busy_offers(view, supplies, now, edit lines)
   match placement.choose(idle_offers, busy_offers, view.deadline() - now) {
     :place(offer, reason) => {
-      @place(id, offer, reason, edit out)
+      out.record(:placed(id, offer, reason))
+      @assign(id, offer.machine, edit out)
       idle.retain(machine => machine != offer.machine)
     }
     :wait(awaited, passed_over) => {
@@ -479,21 +486,55 @@ fn Dispatcher.note_holdup(edit self, id: ViewId, holdup: Holdup) -> Bool {
   is_new
 }
 
-fn Dispatcher.place(edit self, id: ViewId, offer: Offer, reason: Reason, edit out: Outbox) {
-  claim @roster.peers[Int(offer.machine)].order.job is some(job) and job.view == id
+fn Dispatcher.assign(edit self, id: ViewId, machine: MachineId, edit out: Outbox) {
+  claim @roster.peers[Int(machine)].order.job is some(job) and job.view == id
   claim every at, peer in (old self).roster.peers {
     later = @roster.peers[at]
     later.is_present == peer.is_present
       and identical(later.status, peer.status)
-      and (at == Int(offer.machine) or later.order.job == peer.order.job)
+      and (at == Int(machine) or later.order.job == peer.order.job)
   }
 
   view = @plan.view(id)
-  precious = @roster.precious(offer.machine, asset => @is_wanted(asset))
+  precious = @roster.precious(machine, asset => @is_wanted(asset))
   job = Job { view: id, needs: view.needs, render_time: view.render_time, precious }
-  out.record(:placed(id, offer, reason))
   _ = @holdups.swap_remove(id)
-  @roster.peer(offer.machine).expect_clearing(job)
-  @set_job(offer.machine, job)
-  @arrange_transfer(offer.machine, edit out)
+  @roster.peer(machine).expect_clearing(job)
+  @set_job(machine, job)
+  @arrange_transfer(machine, edit out)
+}
+
+// The move that saves most, if any saves enough. A tie goes to the view that was submitted first,
+// and then to the one that's listed first.
+fn Dispatcher.best_move(self) -> Move? {
+  least_saving = try @plan.least_saving
+  moves = @roster.peers.filter_map(peer => @move_off(peer, least_saving))
+  moves.min_by(move => (-move.saving(), @plan.view(move.view).submitted, Int(move.view)))
+}
+
+// Where this machine's view should move to, if anywhere.
+fn Dispatcher.move_off(self, peer: Peer, least_saving: Duration) -> Move? {
+  id = try peer.view()
+  if not peer.is_preparing() { return none }
+  view = @plan.view(id)
+  supplies = @roster.supplies(view.needs, peer.id)
+  from = peer.offer(supplies, 0s)
+
+  var moves = List<Move>()
+  for other in @roster.peers {
+    if not other.is_idle() or @moved_off.has((id, other.id)) { continue }
+    move = Move { view: id, from, to: other.offer(supplies, 0s) }
+
+    // A machine that keeps its last copies beside the view's files also has room for those.
+    if move.saving() >= least_saving and @keeps_last_copies(other.id, view) { moves.push(move) }
+  }
+
+  moves.min_by(move => move.to.copy_time)
+}
+
+fn Dispatcher.make_move(edit self, move: Move, edit out: Outbox) {
+  out.record(:moved(move))
+  @moved_off.add((move.view, move.from.machine))
+  @set_job(move.from.machine, none)
+  @assign(move.view, move.to.machine, edit out)
 }

@@ -1,8 +1,9 @@
 import ./office_file
-import ./protocol { Work }
+import ./protocol { Envelope, Work }
 
 const home = MachineId(0)
 const spare = MachineId(1)
+const third = MachineId(2)
 
 // Copying the tower to the spare machine takes 10m.
 const machines = """
@@ -131,4 +132,78 @@ test "of two machines that should finish a view together, the first listed keeps
   expect dispatcher.jobs() == [0, 0]
   _ = dispatcher.hear(21s, home, 1, :copying(ViewId(0)))
   expect dispatcher.jobs() == [0, none]
+}
+
+// `a` has `home`, so `b` is sent to copy the tower to `spare`.
+fn dispatcher_with_moves() -> Dispatcher {
+  var dispatcher = Dispatcher(office_file.parse("""
+    {machines}
+    view a needs=tower@1 takes=1s limit=0s
+    view b needs=tower@1 takes=1m limit=0s
+    moves saving=1m
+    """))
+
+  _ = dispatcher.woken(0s)
+  dispatcher
+}
+
+// Whom each order is for, and the position of the view that it gives.
+fn orders_in(out: Outbox) -> List<(MachineId, Int?)> {
+  out.envelopes.filter_map(envelope => {
+    Envelope { to: :station(id), message: :order(order), .. } = envelope else return none
+    (id, order.job.map(job => Int(job.view)))
+  })
+}
+
+test "each machine hears of a move in one order, which is repeated until it arrives" {
+  var dispatcher = dispatcher_with_moves()
+  expect orders_in(dispatcher.hear(1s, home, 1, :finished(ViewId(0), 0s)))
+    == [(home, 1), (spare, none)]
+  expect orders_in(dispatcher.hear(2s, spare, 1, :copying(ViewId(1)))) == [(spare, none)]
+  expect orders_in(dispatcher.hear(3s, home, 1, :finished(ViewId(0), 0s))) == [(home, 1)]
+  expect dispatcher.hear(4s, spare, 2, :idle) == Outbox {}
+}
+
+// These statuses leave out the tower, so that by the estimates `b` would save 10m.
+test "a view that's heard to be rendering doesn't move" {
+  var dispatcher = dispatcher_with_moves()
+  _ = dispatcher.hear(1s, spare, 1, :rendering(ViewId(1), 1s))
+  _ = dispatcher.hear(2s, home, 1, :finished(ViewId(0), 0s))
+  expect dispatcher.jobs() == [none, 1]
+}
+
+test "a move stands though the old machine has started the view, unless it finishes first" {
+  var dispatcher = dispatcher_with_moves()
+  _ = dispatcher.hear(1s, home, 1, :finished(ViewId(0), 0s))
+  expect orders_in(dispatcher.hear(2s, spare, 1, :rendering(ViewId(1), 1s))) == [(spare, none)]
+  expect dispatcher.jobs() == [1, none]
+
+  expect dispatcher.hear(3s, spare, 1, :finished(ViewId(1), 1s)).events
+    == [:finished(ViewId(1), Render { machine: spare, started: 1s, finished: 61s })]
+  expect dispatcher.jobs() == [none, none]
+}
+
+// `b` moves to `third` once that's free. Then `spare` turns out to have finished the copy.
+test "a view doesn't move back to a machine that it has moved off" {
+  var dispatcher = Dispatcher(office_file.parse("""
+    file tower@1 size=6GB
+    file park@1 size=1GB
+    machine home disk=9GB link=80Mbps has=tower@1
+    machine spare disk=9GB link=8Mbps
+    machine third disk=9GB link=80Mbps has=park@1
+    view a needs=tower@1 takes=1h limit=0s
+    view b needs=tower@1 takes=1m limit=0s
+    view c needs=park@1 takes=1s limit=0s
+    moves saving=1m
+    """))
+
+  _ = dispatcher.woken(0s)
+  _ = dispatcher.hear(1s, third, 1, :finished(ViewId(2), 0s))
+  expect dispatcher.jobs() == [0, none, 1]
+
+  var out = Outbox {}
+  copies = Map.of(dispatcher.plan.views[1].needs, tower => (tower, Size(tower.size)))
+  status = Status { number: 1, order_number: 2, work: :idle, copies }
+  dispatcher.receive(2s, spare, status, edit out)
+  expect dispatcher.jobs() == [0, none, 1]
 }

@@ -1,11 +1,12 @@
 // What the nodes say about what they do. The report is made from these, and no node reads them.
 import ./office { Asset, MachineId, Outage, View, ViewId }
-import ./placement { Offer, Reason }
+import ./placement { Move, Offer, Reason }
 import ./protocol { Address, Envelope, Message, Transfer }
 
 pub type Event =
   // From the dispatcher
   | placed(ViewId, Offer, Reason)
+  | moved(Move)
   | waits(ViewId, busy: Offer, idle: Offer)
   | blocked(ViewId, Asset)
   | held_back(ViewId, MachineId)

@@ -1,6 +1,6 @@
 // The dispatcher's one hard decision: whether a view copies its files to an idle machine now, or
 // waits for a busy one on which it would start sooner.
-import ./office { MachineId }
+import ./office { MachineId, ViewId }
 
 pub type Estimate = Duration where it >= 0s
 
@@ -71,3 +71,8 @@ pub fn choose(idle: [Offer], busy: [Offer], time_left: Duration) -> Choice {
   if rival.starts_in() < best.copy_time { return :place(best, :would_outlast_limit(rival)) }
   :place(best, :quicker_than(rival))
 }
+
+// A view's move to an idle machine. `from` has the rest of its copy where it is.
+pub data Move { view: ViewId, from: Offer, to: Offer }
+
+pub fn Move.saving(self) -> Duration { @from.copy_time - @to.copy_time }

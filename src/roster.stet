@@ -22,6 +22,11 @@ pub fn Peer.view(self) -> ViewId? { @order.job?.view }
 pub fn Peer.is_idle(self) -> Bool { @is_present and @order.job is none }
 pub fn Peer.is_busy(self) -> Bool { @is_present and @order.job is not none }
 
+// Whether it's within reach and has a view that it hasn't been heard to be rendering.
+pub fn Peer.is_preparing(self) -> Bool {
+  @is_busy() and not (@status.work is :rendering(view, _) and view == @view())
+}
+
 pub spec fn Peer.is_known_to_have(self, asset: Asset) -> Bool {
   @machine.originals.has(asset) or @status.has_whole(asset)
 }

@@ -1,8 +1,10 @@
 // Puts each event into words.
 import ./events { Event, Withdrawal }
 import ./office { Office }
-import ./placement { Offer, Reason }
+import ./placement { Move, Offer, Reason }
 import ./units { format_clock, format_size, format_time }
+
+const files_are_there = "its files are already there"
 
 // The dispatcher's decisions and the outages behind them, which every report shows.
 pub fn describe_decision(plan: Office, event: Event) -> Text? {
@@ -10,6 +12,12 @@ pub fn describe_decision(plan: Office, event: Event) -> Text? {
     :placed(view, offer, reason) => {
       "{plan.view(view).name} goes to {plan.machine(offer.machine).name}: "
         + explain(plan, offer, reason)
+    }
+    :moved(Move { view, from, to }) => {
+      (left, taken) = (plan.machine(from.machine).name, plan.machine(to.machine).name)
+      start: Text = if to.bytes == 0 { files_are_there } else { describe_copy(to) }
+      "{plan.view(view).name} moves from {left} to {taken}: {start}, while copying "
+        + "{format_size(from.bytes)} more to {left} would take {format_time(from.copy_time)}"
     }
     :waits(view, busy, idle) => {
       "{plan.view(view).name} waits for {plan.machine(busy.machine).name}: it should start there "
@@ -49,15 +57,19 @@ fn explain_withdrawal(plan: Office, why: Withdrawal) -> Text {
 }
 
 fn explain(plan: Office, offer: Offer, reason: Reason) -> Text {
-  copying = "copying {format_size(offer.bytes)} ({format_time(offer.copy_time)})"
+  copying = describe_copy(offer)
   match reason {
-    :has_files => "its files are already there"
+    :has_files => files_are_there
     :limit_passed => "its waiting limit has passed, so it accepts {copying}"
     :nothing_to_wait_for => "{copying}, as there's no busy machine to wait for"
     :quicker_than(rival) => "{copying} is no slower than {describe_wait(plan, rival)}"
     :would_outlast_limit(rival) =>
       "{copying}, as {describe_wait(plan, rival)} would outlast its limit"
   }
+}
+
+fn describe_copy(offer: Offer) -> Text {
+  "copying {format_size(offer.bytes)} ({format_time(offer.copy_time)})"
 }
 
 fn describe_wait(plan: Office, busy: Offer) -> Text {

@@ -38,6 +38,17 @@ test "a placement gives its reason, with the figures of both machines" {
   expect decision(:placed(lobby, idle, reason)) == "lobby goes to spare: {words}"
 }
 
+test "a move gives the figures of both machines" {
+  from = Offer { ..busy, free_in: 0s, copy_time: 10m }
+  (to, words): (Offer, Str) = each(
+    (idle, "copying 2 GB (3m20s)"),
+    (Offer { ..idle, bytes: 0, copy_time: 0s }, "its files are already there"),
+  )
+
+  expect decision(:moved(Move { view: lobby, from, to }))
+    == "lobby moves from home to spare: {words}, while copying 500 MB more to home would take 10m"
+}
+
 test "a wait says what it's for" {
   expect decision(:waits(lobby, busy, idle))
     == "lobby waits for home: it should start there in 1m50s, while copying 2 GB to spare would take 3m20s"
