@@ -1,12 +1,29 @@
 // Adds up a run's events, and writes the table and totals that end the report.
 import unicode
 import ./events { Event, Render }
-import ./office { Office, ViewId }
+import ./office { MachineId, Office, ViewId }
 import ./simulation { Ending, Obstacle }
 import ./units { format_clock, format_size }
 
-// `copied` counts the bytes stored for the view on any machine, even one that didn't finish it.
-type Row { render: Render? = none, copied: i128 = 0 }
+// `stored` counts the bytes stored for the view on each machine, even one that didn't finish it.
+// `moves` has the machine that each of its moves left.
+type Row {
+  render: Render? = none,
+  stored: Map<MachineId, i128> = Map(),
+  moves: List<MachineId> = [],
+}
+
+fn Row.copied(self) -> i128 { @stored.values().sum() }
+
+// A view can be placed again on a machine that it moved off, and then finish there or leave again.
+fn Row.left_behind(self) -> i128 {
+  var bytes: i128 = 0
+  for machine, stored in @stored {
+    if @moves.has(machine) and machine != @render?.machine { bytes += stored }
+  }
+
+  bytes
+}
 
 pub type Report { rows: List<Row> }
 
@@ -14,7 +31,10 @@ pub fn Report.new(plan: Office) -> Report { Report { rows: List.filled(plan.view
 
 pub fn Report.add(edit self, event: Event) {
   if event is :finished(view, render) { @rows[Int(view)].render = render }
-  if event is :received(_, receipt) { @rows[Int(receipt.view)].copied += receipt.bytes }
+  if event is :moved(move) { @rows[Int(move.view)].moves.push(move.from.machine) }
+  if event is :received(machine, receipt) {
+    @rows[Int(receipt.view)].stored.get_or_insert(machine, 0) += receipt.bytes
+  }
 }
 
 pub fn Report.is_complete(self) -> Bool { @rows.all(row => row.render is not none) }
@@ -32,10 +52,16 @@ pub fn Report.text(self, plan: Office, ending: Ending) -> Text {
   text.add("Finished {finishes.size.with_commas()} of {@rows.size.with_noun("view", "views")}")
   if finishes.max() is some(last) { text.add(" by {format_clock(last)}") }
 
-  copied = @rows.sum(row => row.copied)
+  copied = @rows.sum(row => row.copied())
   traffic = ending.traffic
   text.add(".\nCopied {copied.text().with_commas()} bytes ({format_size(copied)}), ")
   text.add("and sent {format_size(traffic.file_bytes)} to do so.\n")
+  if plan.least_saving is not none {
+    moves = @rows.sum(row => row.moves.size).with_noun("move", "moves")
+    left_behind = @rows.sum(row => row.left_behind())
+    text.add("Made {moves}, which left {format_size(left_behind)} behind.\n")
+  }
+
   text.add(
     "The network lost {traffic.lost.with_commas()} of {traffic.messages.with_commas()} messages."
   )
@@ -55,7 +81,7 @@ fn Report.view_table(self, plan: Office) -> Text {
       ["-", "-", "-"]
     }
 
-    cells.push([plan.view(ViewId(at)).name] + outcome + [row.copied.text().with_commas()])
+    cells.push([plan.view(ViewId(at)).name] + outcome + [row.copied().text().with_commas()])
   }
 
   unicode.format_table(cells, [:left, :left, :right, :right, :right])
