@@ -5,6 +5,11 @@
   moves doesn't rule it out. But the machine is idle at once, so by rule 3 an overdue view can take it
   and clear that file before it's copied. If the original is gone for good, the view that moved then
   never finishes, though it would have by staying. The alternative is to keep such a view where it is.
+- **Should a machine keep its view for a while when the source goes silent?** It's freed at once, and the
+  next view may clear the part that was copied. With `loss=75%`, sources seem gone every few minutes, so
+  two overdue views with long copies, and room for only one, can clear each other's work for a year.
+  That falls short of rule 5, with moves or without. It's left as it is, since any cure would change
+  reports that the ticket on moves says must stay the same.
 
 ## Rules that must always hold
 1. A view starts only with every exact file version that it named, whole.

@@ -43,6 +43,7 @@ pub fn Auditor.new(plan: Office) -> Auditor {
 pub data Step { now: Duration, delivered: Envelope?, recorded: List<Event>, sent: List<Envelope> }
 
 pub fn Auditor.check_step(edit self, step: Step) {
+  is_review_due = @is_review_due(step)
   if step.delivered is some(envelope) { @note_delivery(step.now, envelope) }
   for event in step.recorded {
     if event is :received(id, receipt) { @check_receipt(id, receipt, step.delivered) }
@@ -52,7 +53,7 @@ pub fn Auditor.check_step(edit self, step: Step) {
     @ledger.observe(step.now, event)
   }
 
-  @reasons.end_round(@heard, step.now)
+  @reasons.end_round(@heard, step.now, is_review_due)
   for envelope in step.sent {
     @check_sending(envelope, step.delivered)
     @ledger.note_sending(envelope)
@@ -65,6 +66,16 @@ pub fn Auditor.check_step(edit self, step: Step) {
   @heard.check_jobs()
   @check_limits(step.now)
   if not step.recorded.is_empty() { @check_busy_machines() }
+}
+
+// Whether this step shows that the dispatcher has looked over its queue, or should have.
+fn Auditor.is_review_due(self, step: Step) -> Bool {
+  if step.delivered is some(Envelope { from: :station(id), message: :status(status), .. })
+      and @heard.is_news(id, status) {
+    return true
+  }
+
+  step.recorded.any(event => event is :went_silent(_) | :moved(_))
 }
 
 fn Auditor.note_delivery(edit self, now: Duration, envelope: Envelope) {
@@ -196,6 +207,14 @@ fn Auditor.observe(edit self, now: Duration, event: Event) {
       @guard_copies(id)
       if @heard.deadline(view) <= now { @excuse_stranding() }
     }
+    // A move has no excuse for clearing a last copy, or for taking a queued view's machine.
+    :moved(move) => {
+      id = move.to.machine
+      if move.to.bytes == 0 { @check_files_are_there(move.view, id) }
+      expect not @heard.queued(now).any(other => @heard.homes(other).has(id))
+      @check_limits(now)
+      @guard_copies(id)
+    }
     :finished(view, render) => {
       expect @drawn.has((view, render.machine, render.started, render.finished))
       expect not @heard.finished.has(view)
@@ -208,7 +227,6 @@ fn Auditor.observe(edit self, now: Duration, event: Event) {
       @machines[Int(outage.machine)].is_off = false
     }
     :waits(_, _, _) | :blocked(_, _) | :held_back(_, _) | :arranged(_, _) => {}
-    :moved(_) => panic("no audited office has a moves line")
     :withdrawn(_, _, _) | :came_back(_) => {}
   }
 }

@@ -21,10 +21,26 @@ pub data Heard {
   clearing: Set<Asset> = Set(),
 }
 
-pub data Hearsay { plan: Office, machines: List<Heard>, finished: Set<ViewId> = Set() }
+// `departures` has each move's view, and the machine that it left.
+pub data Hearsay {
+  plan: Office,
+  machines: List<Heard>,
+  finished: Set<ViewId> = Set(),
+  departures: List<(ViewId, MachineId)> = [],
+}
 
 pub fn Hearsay.new(plan: Office) -> Hearsay {
   Hearsay { plan, machines: plan.machines.map(_ => Heard {}) }
+}
+
+// Whether this status tells of more than a copy's progress.
+pub fn Hearsay.is_news(self, from: MachineId, status: Status) -> Bool {
+  heard = @machines[Int(from)]
+  status.number > heard.status.number
+    and (heard.is_silent
+      or status.order_number != heard.status.order_number
+      or status.work != heard.status.work
+      or status.copies.any((asset, bytes) => bytes == asset.size and not @has(from, asset)))
 }
 
 pub fn Hearsay.hear(edit self, now: Duration, from: MachineId, status: Status) {
@@ -55,14 +71,11 @@ fn Hearsay.given_up_at(self, id: MachineId) -> Duration {
 
 pub fn Hearsay.observe(edit self, now: Duration, event: Event) {
   match event {
-    :placed(view, offer, _) => {
-      doomed = @to_clear(offer.machine, view)
-      edit heard = @machines[Int(offer.machine)]
-      heard.job = view
-      heard.is_taken_off = false
-      heard.transfer = none
-      heard.is_in_doubt = true
-      heard.clearing.extend(doomed)
+    :placed(view, offer, _) => @give(offer.machine, view)
+    :moved(move) => {
+      @departures.push((move.view, move.from.machine))
+      @machines[Int(move.from.machine)].job = none
+      @give(move.to.machine, move.view)
     }
     :arranged(id, transfer) => @machines[Int(id)].transfer = transfer
     :withdrawn(_, id, :silence) => @machines[Int(id)].is_taken_off = true
@@ -83,6 +96,16 @@ pub fn Hearsay.observe(edit self, now: Duration, event: Event) {
     }
     else => {}
   }
+}
+
+fn Hearsay.give(edit self, id: MachineId, view: ViewId) {
+  doomed = @to_clear(id, view)
+  edit heard = @machines[Int(id)]
+  heard.job = view
+  heard.is_taken_off = false
+  heard.transfer = none
+  heard.is_in_doubt = true
+  heard.clearing.extend(doomed)
 }
 
 // The dispatcher can neither ignore a machine that it hears from, nor count on one that it doesn't.

@@ -8,14 +8,28 @@ import ./protocol { Address, Envelope, Piece }
 // A render as its workstation began and ended it, whatever the dispatcher made of it.
 type Drawing { machine: MachineId, started: Duration, ended: Duration? = none }
 
-// `counted` is the drawing whose end the dispatcher heard of first.
-type Account { drawings: List<Drawing> = [], counted: Drawing? = none, copied: Int = 0 }
+// `counted` is the drawing whose end the dispatcher heard of first. `pieces` has where each piece
+// was stored and its bytes, and `left` has the machines that the view moved off.
+type Account {
+  drawings: List<Drawing> = [],
+  counted: Drawing? = none,
+  pieces: List<(MachineId, Int)> = [],
+  left: Set<MachineId> = Set(),
+}
+
+fn Account.copied(self) -> Int { @pieces.sum(piece => piece.1) }
+
+fn Account.left_behind(self) -> Int {
+  abandoned = @left.keys().filter(machine => machine != @counted?.machine)
+  @pieces.filter(piece => abandoned.has(piece.0)).sum(piece => piece.1)
+}
 
 // A piece that repeats the last one to the same machine may be merged with it on the network. So
 // `fresh` leaves those out, and `all` doesn't.
 pub type Ledger {
   plan: Office,
   views: List<Account>,
+  moves: Int = 0,
   last_pieces: Map<Address, (Address, Piece)> = Map(),
   fresh: Traffic = Traffic {},
   all: Traffic = Traffic {},
@@ -33,7 +47,11 @@ pub fn Ledger.observe(edit self, now: Duration, event: Event) {
         else panic("it never started")
       drawing.ended = now
     }
-    :received(_, receipt) => @views[Int(receipt.view)].copied += receipt.bytes
+    :received(machine, receipt) => @views[Int(receipt.view)].pieces.push((machine, receipt.bytes))
+    :moved(move) => {
+      @moves += 1
+      @views[Int(move.view)].left.add(move.from.machine)
+    }
     else => {}
   }
 }
@@ -76,7 +94,7 @@ pub fn Ledger.check_report(self, text: Str, traffic: Traffic, excuses: Map<ViewI
       "- - -"
     }
 
-    rows.push("{name} {outcome} {account.copied.with_commas()}")
+    rows.push("{name} {outcome} {account.copied().with_commas()}")
   }
 
   ends = @views.filter_map(account => account.counted?.ended)
@@ -85,13 +103,14 @@ pub fn Ledger.check_report(self, text: Str, traffic: Traffic, excuses: Map<ViewI
     "Finished {ends.size} of {@views.size} view{if @views.size == 1 { "" } else { "s" }}{by}."
   )
 
-  lines = text.lines().map(line => line.words().list().join(" "))
+  var lines = text.lines().map(line => line.words().list().join(" "))
+  if @plan.least_saving is not none { @check_moves(lines.remove(lines.size - 2)) }
   expect lines[..lines.size - 2] == rows + [""] + notes
   @check_totals(lines[lines.size - 2], lines[lines.size - 1], traffic)
 }
 
 fn Ledger.check_totals(self, bytes_line: Str, messages_line: Str, traffic: Traffic) {
-  copied = @views.sum(account => account.copied)
+  copied = @views.sum(account => account.copied())
   words = bytes_line.words().list()
   expect bytes_line.starts_with("Copied {copied.with_commas()} bytes (")
   expect is_about(words[3].trim_prefix("("), words[4].trim_suffix("),"), copied)
@@ -102,6 +121,13 @@ fn Ledger.check_totals(self, bytes_line: Str, messages_line: Str, traffic: Traff
   expect copied <= traffic.file_bytes
   expect @fresh.file_bytes <= traffic.file_bytes <= @all.file_bytes
   expect @fresh.messages <= traffic.messages <= @all.messages
+}
+
+fn Ledger.check_moves(self, line: Str) {
+  words = line.words().list()
+  noun = if @moves == 1 { "move" } else { "moves" }
+  expect line == "Made {@moves} {noun}, which left {words[5]} {words[6]} behind."
+  expect is_about(words[5], words[6], @views.sum(account => account.left_behind()))
 }
 
 // Whether this is `bytes`, rounded to two places.

@@ -148,3 +148,38 @@ pub fn last_minute(seed: Int) -> Text {
     network loss={rng.below(2) * 30}% delay=1ms..{rng.between(5, 20)}s
     """
 }
+
+// Adds a line that lets the office's views move.
+pub fn with_moves(text: Str, seed: Int) -> Text { "{text}\nmoves saving={1 << (seed % 3)}s\n" }
+
+// Writes the file for an office whose views are sent to slow machines while the fast ones are
+// briefly busy. It has few sizes and speeds, so that savings tie, and its disks are tight.
+pub fn uneven(seed: Int, is_reliable: Bool) -> Text {
+  var rng = random.new(seed), text = ""
+  files = List.filled_by(rng.between(1, 4), number => "f{number}@1")
+  for file in files { text.add("file {file} size={rng.between(1, 2) * 8}MB\n") }
+  machines = rng.between(3, 7)
+  for number in 0..machines {
+    original = files.get(number) else ""
+    link = 1 << (rng.below(4) * 2)
+    text.add("machine m{number} disk={rng.between(2, 6) * 8}MB link={link}Mbps has={original}\n")
+  }
+
+  for number in 0..rng.between(3, 12) {
+    needs = rng.sample(files, min(rng.between(1, 2), files.size)).join(",")
+    times = "takes={rng.below(4) * 5}s limit={rng.below(3) / 2 * 2}m at={rng.below(3) * 20}s"
+    text.add("view v{number} needs={needs} {times}\n")
+  }
+
+  if not is_reliable {
+    delay = "1ms..{1 << rng.below(14)}ms"
+    text.add("network loss={rng.below(85)}% duplicates={rng.below(50)}% delay={delay}\n")
+    for _ in 0..rng.below(6) {
+      kind = if rng.chance(0.5) { "off" } else { "unplug" }
+      length: Text = if rng.chance(0.8) { "for={1 << rng.below(8)}s" } else { "" }
+      text.add("{kind} m{rng.below(machines)} at={rng.below(120)}s {length}\n")
+    }
+  }
+
+  with_moves(text, seed)
+}

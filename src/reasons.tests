@@ -3,7 +3,7 @@
 import ./events { Event, Withdrawal }
 import ./hearsay { Hearsay }
 import ./office { Asset, MachineId, ViewId }
-import ./placement { Offer, Reason }
+import ./placement { Move, Offer, Reason }
 
 // How long the views that wait for a busy machine should take there, and the files that they'll
 // bring.
@@ -26,6 +26,11 @@ pub fn Reasons.observe(edit self, heard: Hearsay, now: Duration, event: Event) {
       @begin_turn(heard, now, view)
       @check_placement(heard, now, view, offer, reason)
       _ = @holdups.swap_remove(view)
+    }
+    :moved(move) => {
+      // The queued views have all chosen by now, and will choose again.
+      @close_round(heard, now)
+      expect move == next_move(heard)
     }
     :waits(view, busy, idle) => {
       @begin_turn(heard, now, view)
@@ -51,9 +56,14 @@ pub fn Reasons.observe(edit self, heard: Hearsay, now: Duration, event: Event) {
   }
 }
 
-// Ends the round of choosing, if there was one.
-pub fn Reasons.end_round(edit self, heard: Hearsay, now: Duration) {
-  if @passed.is_empty() { return }
+// Ends the round of choosing, if there was one. It leaves no move to be made.
+pub fn Reasons.end_round(edit self, heard: Hearsay, now: Duration, is_due: Bool) {
+  if @passed.is_empty() and not is_due { return }
+  @close_round(heard, now)
+  expect next_move(heard) is none
+}
+
+fn Reasons.close_round(edit self, heard: Hearsay, now: Duration) {
   @pass_over(heard, now, heard.queued(now))
   @lines.clear()
   @passed.clear()
@@ -163,6 +173,35 @@ fn check_withdrawal(heard: Hearsay, now: Duration, view: ViewId, id: MachineId, 
       }
     }
   }
+}
+
+// Of the views that can move, the one that saves most.
+fn next_move(heard: Hearsay) -> Move? {
+  least_saving = try heard.plan.least_saving
+  var best: Move? = none, to_save = least_saving
+  for view in heard.plan.view_ids().sorted_by(view => heard.plan.views[Int(view)].submitted) {
+    move = quickest_move(heard, view) else continue
+    saving = move.from.copy_time - move.to.copy_time
+    if saving > to_save or (saving == to_save and best is none) {
+      best = move
+      to_save = saving
+    }
+  }
+
+  best
+}
+
+// Where the view's copy would be shortest, of the machines that it may move to.
+fn quickest_move(heard: Hearsay, view: ViewId) -> Move? {
+  at = try heard.machines.find_where(machine => machine.job == view and not machine.is_silent)
+  if heard.machines[at].status.work is :rendering(drawing, _) and drawing == view { return none }
+  (own, needs) = (MachineId(at), heard.needs(view))
+  allowed = heard.idle_with_room(view).filter(id => {
+    not heard.departures.has((view, id)) and heard.has_room(id, needs + heard.last_copies(id))
+  })
+
+  to = try allowed.map(id => estimate(heard, id, needs, 0s, except: own)).min_by(starts_in)
+  Move { view, from: estimate(heard, own, needs, 0s, except: own), to }
 }
 
 fn starts_in(offer: Offer) -> Duration { offer.free_in + offer.copy_time }

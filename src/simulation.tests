@@ -1,5 +1,6 @@
 import ./audit
 import ./events { Withdrawal }
+import ./office { Conditions }
 import ./office_file
 import ./protocol { Transfer }
 import ./random_office
@@ -392,11 +393,18 @@ fn World.watch_step(edit self) -> audit.Step? {
   audit.Step { now: @now, delivered, recorded: out.events, sent: out.envelopes }
 }
 
-// Every node acts at once here, so this is where their rules are checked against each other.
-fn audit_run(text: Str, seed: Int, is_reliable: Bool) {
+// Every node acts at once here, so this is where their rules are checked against each other. If
+// the run lasts until `mended_at`, its network works well from then on.
+fn audit_run(text: Str, seed: Int, is_reliable: Bool, mended_at: Duration? = none) {
   plan = office_file.parse(text)
   var world = World(plan, seed), auditor = audit.Auditor(plan), results = Report(plan)
+  var before_mending: Traffic? = none
   while world.watch_step() is some(step) {
+    if mended_at is some(at) and step.now >= at and before_mending is none {
+      before_mending = world.network.traffic
+      world.network = Network(Office { ..plan, conditions: Conditions {} }, seed)
+    }
+
     for event in step.recorded { results.add(event) }
     auditor.check_step(step)
     if step.delivered?.to is some(:station(id)) {
@@ -414,7 +422,13 @@ fn audit_run(text: Str, seed: Int, is_reliable: Bool) {
   }
 
   expect world.is_settled
-  ending = world.ending()
+  var ending = world.ending()
+  if before_mending is some(earlier) {
+    ending.traffic.messages += earlier.messages
+    ending.traffic.lost += earlier.lost
+    ending.traffic.file_bytes += earlier.file_bytes
+  }
+
   auditor.check_ending(world.now, results.text(plan, ending), ending.traffic)
   expect results.is_complete() == ending.obstacles.is_empty()
   if not results.is_complete() { world.check_aftermath() }
@@ -497,6 +511,36 @@ test "every rule holds in enough offices to meet the rare cases" {
   for seed in List.filled_by(1500, at => at) + [1_441_810] {
     audit_run(random_office.crowded(seed, false), seed, false)
   }
+}
+
+test "every rule holds while views move" (seed: u32) {
+  audit_run(random_office.uneven(seed, true), seed, true)
+}
+
+// With or without moves, a long copy can take more than a day when most messages are lost. In seed
+// 24's office, two views keep clearing each other's copies, as NOTES.md describes.
+fn audit_lossy_moves(seed: Int) {
+  audit_run(random_office.uneven(seed, false), seed, false, mended_at: 12h)
+}
+
+test "every rule holds while views move, messages are lost and machines disappear" (seed: u32) {
+  audit_lossy_moves(seed)
+}
+
+test "every rule holds in the other kinds of office when their views may move" (seed: u32) {
+  text = match seed / 3 % 4 {
+    0 => random_office.crowded(seed, false)
+    1 => random_office.evening(seed)
+    2 => random_office.shortage(seed)
+    else => random_office.churn(seed)
+  }
+
+  audit_run(random_office.with_moves(text, seed), seed, false)
+}
+
+test "every rule holds in enough offices with moves to meet the rare cases" {
+  set_time_limit(120s)
+  for seed in 0..300 { audit_lossy_moves(seed) }
 }
 
 test "a seed always gives the same run" {
