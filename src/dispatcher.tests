@@ -207,3 +207,23 @@ test "a view doesn't move back to a machine that it has moved off" {
   dispatcher.receive(2s, spare, status, edit out)
   expect dispatcher.jobs() == [0, none, 1]
 }
+
+// `c` is overdue, so it takes `third`, which is too small for `b`. Then `b` leaves `spare`.
+test "a view can be placed and moved at one instant, and each machine still gets one order" {
+  var dispatcher = Dispatcher(office_file.parse("""
+    file tower@1 size=2GB
+    file park@1 size=1GB
+    machine home disk=2GB link=8Gbps has=tower@1
+    machine spare disk=9GB link=8Mbps has=park@1
+    machine third disk=1GB link=8Mbps
+    view a needs=tower@1 takes=1s limit=0s
+    view b needs=tower@1 takes=1m limit=0s
+    view c needs=park@1 takes=1m limit=0s at=1s
+    moves saving=1m
+    """))
+
+  _ = dispatcher.woken(0s)
+  out = dispatcher.hear(1s, home, 1, :finished(ViewId(0), 0s))
+  expect out.events.count(event => event is :moved(_)) == 2
+  expect orders_in(out) == [(home, 1), (third, none), (spare, 2)]
+}

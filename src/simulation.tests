@@ -385,6 +385,55 @@ test "a view isn't told that its files are on a machine that cleared them unhear
   }
 }
 
+// Each move's view, and the machines that it left and took, by their positions.
+fn Run.moves(self) -> List<(Int, Int, Int)> {
+  @events.filter_map(event => {
+    :moved(move) = event else return none
+    (Int(move.view), Int(move.from.machine), Int(move.to.machine))
+  })
+}
+
+// When `home` is free, neither `b` nor `c` has been heard to have copied anything.
+test "of two views that would save as much, the one that was submitted first moves" {
+  (b_at, first_move) = each(("0s", (1, 1, 0)), ("1s", (2, 1, 0)))
+  result = run_office([
+    "file tower@1 size=1GB",
+    "machine home disk=9GB link=8Gbps has=tower@1",
+    "machine left disk=9GB link=1kbps",
+    "machine right disk=9GB link=1kbps",
+    "view a needs=tower@1 takes=1500ms limit=0s",
+    "view b needs=tower@1 takes=1m limit=0s at={b_at}",
+    "view c needs=tower@1 takes=1m limit=0s",
+    "moves saving=1m",
+  ])
+
+  expect result.moves()[0] == first_move
+}
+
+// Once `archive` is gone, the tower is only on `spare`. NOTES.md asks whether `b` should stay
+// there.
+test "an overdue view can clear the last copy of a file on the machine that a view has just left" {
+  (moves, is_stranded) = each(("", false), ("moves saving=1m", true))
+  result = run_office([
+    "file tower@1 size=1GB",
+    "file city@1 size=10GB",
+    "file park@1 size=11GB",
+    "machine archive disk=1GB link=80Mbps has=tower@1",
+    "machine home disk=11GB link=80Mbps has=city@1",
+    "machine store disk=11GB link=80Mbps has=park@1",
+    "machine spare disk=11GB link=80Mbps",
+    "view a needs=city@1 takes=5m limit=0s",
+    "view long needs=park@1 takes=2h limit=0s",
+    "view b needs=tower@1,city@1 takes=1m limit=0s",
+    "view c needs=park@1 takes=1m limit=0s",
+    "off archive at=3m",
+    moves,
+  ])
+
+  expect result.ending.obstacles.has(ViewId(2)) == is_stranded
+  expect result.finishes.size == if is_stranded { 3 } else { 4 }
+}
+
 // Takes a step, having read from the agenda which message it delivers.
 fn World.watch_step(edit self) -> audit.Step? {
   next = @agenda.peek()?.happening
@@ -532,10 +581,10 @@ test "every rule holds in the other kinds of office when their views may move" (
     0 => random_office.crowded(seed, false)
     1 => random_office.evening(seed)
     2 => random_office.shortage(seed)
-    else => random_office.churn(seed)
+    else => random_office.churn(seed).replace("80Mbps", "8Mbps")  // So that moves save a second.
   }
 
-  audit_run(random_office.with_moves(text, seed), seed, false)
+  audit_run(random_office.with_moves(text, seed), seed, false, mended_at: 12h)
 }
 
 test "every rule holds in enough offices with moves to meet the rare cases" {
