@@ -4,7 +4,7 @@ import ./events { Outbox, Render, Withdrawal }
 import ./office { Asset, MachineId, Office, View, ViewId }
 import ./placement { Estimate, Move, Offer, Reason }
 import ./protocol { Job, Status }
-import ./roster { Peer, Roster, Supply }
+import ./roster { Roster, Supply }
 
 // How many heartbeats a machine may miss before it's taken to have disappeared.
 const missed_heartbeats = 10
@@ -48,6 +48,10 @@ pub type Dispatcher {
   // No view is forgotten: only a status can take one off the lists.
   claim every method except [receive, finish] {
     every id: ViewId { @is_unfinished(id) == (old self).is_unfinished(id) }
+  }
+  // It never forgets that a view has moved off a machine.
+  claim every method {
+    every pair in (old self).moved_off { @moved_off.has(pair) }
   }
   // The roster lists the office's own machines.
   claim @roster.peers.size == @plan.machines.size
@@ -255,6 +259,8 @@ fn Dispatcher.review(edit self, now: Duration, edit out: Outbox) {
   for id in @plan.machine_ids() { @arrange_transfer(id, edit out) }
   @place_waiting_views(now, edit out)
   while @best_move() is some(move) {
+    invariant @owes_only(now, [])
+
     @make_move(move, edit out)
     @place_waiting_views(now, edit out)
   }
@@ -504,24 +510,51 @@ fn Dispatcher.assign(edit self, id: ViewId, machine: MachineId, edit out: Outbox
   @arrange_transfer(machine, edit out)
 }
 
+// Whether the view is on that machine and hasn't been heard to be rendering there, and is going to
+// an idle one that it has never moved off.
+spec fn Dispatcher.allows(self, move: Move) -> Bool {
+  from = @roster.peers.get(Int(move.from.machine)) else return false
+  to = @roster.peers.get(Int(move.to.machine)) else return false
+  from.is_present
+    and (from.order.job is some(job) and job.view == move.view)
+    and not (from.status.work is :rendering(view, _) and view == move.view)
+    and to.is_present
+    and to.order.job is none
+    and not @moved_off.has((move.view, move.to.machine))
+}
+
 // The move that saves most, if any saves enough. A tie goes to the view that was submitted first,
 // and then to the one that's listed first.
 fn Dispatcher.best_move(self) -> Move? {
+  claim if result is some(move) { @allows(move) }
+
+  // Nothing moves unless the office asks for moves, and then only to save as much as it says.
+  claim if result is some(move) {
+    @plan.least_saving is some(least) and move.from.copy_time - move.to.copy_time >= least
+  }
+
   least_saving = try @plan.least_saving
-  moves = @roster.peers.filter_map(peer => @move_off(peer, least_saving))
+  moves = @plan.machine_ids().filter_map(id => @move_off(id, least_saving))
   moves.min_by(move => (-move.saving(), @plan.view(move.view).submitted, Int(move.view)))
 }
 
 // Where this machine's view should move to, if anywhere.
-fn Dispatcher.move_off(self, peer: Peer, least_saving: Duration) -> Move? {
+fn Dispatcher.move_off(self, machine: MachineId, least_saving: Duration) -> Move? {
+  claim if result is some(move) {
+    @allows(move) and move.from.copy_time - move.to.copy_time >= least_saving
+  }
+
+  peer = @roster.peer(machine)
   id = try peer.view()
   if not peer.is_preparing() { return none }
   view = @plan.view(id)
-  supplies = @roster.supplies(view.needs, peer.id)
+  supplies = @roster.supplies(view.needs, machine)
   from = peer.offer(supplies, 0s)
 
   var moves = List<Move>()
   for other in @roster.peers {
+    invariant every move in moves { @allows(move) and move.saving() >= least_saving }
+
     if not other.is_idle() or @moved_off.has((id, other.id)) { continue }
     move = Move { view: id, from, to: other.offer(supplies, 0s) }
 
@@ -533,6 +566,22 @@ fn Dispatcher.move_off(self, peer: Peer, least_saving: Duration) -> Move? {
 }
 
 fn Dispatcher.make_move(edit self, move: Move, edit out: Outbox) {
+  proved require @allows(move)
+  claim @moved_off.has((move.view, move.from.machine))
+
+  // The view isn't dropped on the way, and the machine that it leaves is idle at once.
+  claim @roster.peers[Int(move.to.machine)].order.job is some(job) and job.view == move.view
+  claim @roster.peers[Int(move.from.machine)].order.job is none
+
+  // No machine that's heard to be rendering its view loses it.
+  claim every at, peer in (old self).roster.peers {
+    if peer.status.work is :rendering(view, _)
+        and peer.order.job is some(job)
+        and job.view == view {
+      @roster.peers[at].order.job == peer.order.job
+    }
+  }
+
   out.record(:moved(move))
   @moved_off.add((move.view, move.from.machine))
   @set_job(move.from.machine, none)
