@@ -252,6 +252,7 @@ fn Dispatcher.finish(
 
 fn Dispatcher.review(edit self, now: Duration, edit out: Outbox) {
   claim @is_punctual() and not @reviews_by(now)
+  claim if (old out).is_faithful(@plan.views) { out.is_faithful(@plan.views) }
 
   @admit(now)
   @withdraw_stalled_views(edit out)
