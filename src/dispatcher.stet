@@ -535,6 +535,7 @@ fn Dispatcher.best_move(self) -> Move? {
   }
 
   least_saving = try @plan.least_saving
+  if not @roster.peers.any(peer => peer.is_idle()) { return none }
   moves = @plan.machine_ids().filter_map(id => @move_off(id, least_saving))
   moves.min_by(move => (-move.saving(), @plan.view(move.view).submitted, Int(move.view)))
 }

@@ -26,6 +26,13 @@ awk 'BEGIN {
 grep -q '^Finished 2,000 of 2,000 views' report
 test "$(grep -c ' is done: ' report)" = 2000
 
+# The same office, with views that move to save as little as a second.
+echo 'moves saving=1s' >> office
+"$PROGRAM" office > report
+grep -q '^Finished 2,000 of 2,000 views' report
+moves=$(grep -c ' moves from ' report)
+grep -q "^Made $moves moves, which left " report
+
 # The largest files on the fastest links. Each view clears the one before's file and copies its own,
 # so the bytes add up to more than 64 bits hold.
 awk 'BEGIN {
