@@ -33,6 +33,7 @@ standard input.
     network loss=2% duplicates=1% delay=1ms..10ms
     off ipê at=10m for=20m
     unplug cedro at=1h
+    moves saving=2m
 
 | Line | What it gives | Optional |
 |-|-|-|
@@ -42,10 +43,27 @@ standard input.
 | `network` | How often messages are lost or repeated, and how long they take | All: 0%, 0% and 1ms |
 | `off` | A power cut. The machine keeps its disk, but loses the render that it was drawing | `for`: it never comes back |
 | `unplug` | A network cut. The machine carries on alone | `for`: it never comes back |
+| `moves` | The least `saving`, from `1s`, for which a view that's still copying moves. Without this line, none does | |
 
 Sizes are in B, kB, MB, GB or TB, and speeds in kbps, Mbps or Gbps, all in powers of 1,000 and with
 up to three decimal places. Percentages are whole numbers. Times run from `0s` to `365d`, as in `1h30m`,
 and delays from `1ms`. The files may add up to 1000TB. [NOTES.md](NOTES.md) has the finer rules.
+
+**A copy can take several times its estimate** if messages are slow or its source is crowded. Estimates
+go by link speeds alone, and share a source's link evenly. With `delay=1s`, a copy that's put at 2m40s
+takes 8m. Waits and moves are chosen by these estimates.
+
+## Moves
+
+With a `moves` line, a view that's still copying moves to an idle machine if its copy there should be
+shorter, by `saving` or more, than the rest of its copy where it is. Queued views choose their machines
+first. The report gives each move a line, and adds one to the totals:
+
+    0:05:01  roof moves from spare to ipe: its files are already there, while copying 1.13 GB more to spare would take 15m1s
+    Made 1 move, which left 375 MB behind.
+
+Those are the bytes stored for views on machines that they moved off and didn't finish on. They also
+count among the bytes copied.
 
 ## How it works
 
@@ -72,6 +90,10 @@ The proofs start from the office once its file has been read, and stop before an
 - Given the estimates for some machines, a view waits only for one that's expected within its limit,
   and where it's expected to start sooner. Otherwise it takes the idle one with the shortest copy,
   and its reason is true of those estimates.
+- The dispatcher never moves a view whose machine's newest status says that it's rendering it, and
+  never moves one to a machine that it has moved off. A view moves only in an office with a `moves`
+  line, only to an idle machine, and only if the two estimates differ by `saving` or more. The machine
+  that it leaves is idle at once. All of this goes by the dispatcher's own records.
 - The network counts each message that it carries once, with its bytes, and as lost only if no copy
   of it is to arrive.
 
@@ -84,16 +106,20 @@ The proofs start from the office once its file has been read, and stop before an
 - The order in which views choose, and so that none copies onto a machine that a queued view is ready
   to use, unless it's longer overdue.
 - That only an overdue view is sent to clear the last known copy of a file that another view needs.
+- That a view does move when it should, where to and in what order, and that no move clears the last
+  known copy of a file that another view needs. Also that each machine gets one order for a move.
 - The reasons for waiting and for taking a view off a machine.
 - That every view finishes if its files and a machine with room are left, despite lost messages and outages,
-  and that the run doesn't end while one still could.
+  and that the run doesn't end while one still could. When most messages are lost, this can fail: see
+  the open questions in NOTES.md.
 - Reading the office's file, the network's speeds, and the report's words, times and bytes.
 
 Beside examples, the tests run random offices past an auditor (src/audit.tests) that calls none of the
-nodes' code. It follows every message and disk, works out each estimate and reason again, and compares
-the printed table with its own account. The bytes "sent" are only held between bounds there. A script
-runs an office of 50 machines and 2,000 views, which takes a few seconds, and one with the largest
-files and speeds. A run's time grows with the square of the files in a view: 20 views that each need
+nodes' code. It follows every message and disk, works out each estimate, reason and move again, and
+compares the printed table with its own account. The bytes "sent" are only held between bounds there.
+In the lossiest offices with moves, it mends the network after 12 hours. A script runs an office of 50
+machines and 2,000 views, with moves and without, which takes a few seconds each time, and one with the
+largest files and speeds. A run's time grows with the square of the files in a view: 20 views that each need
 1,000 files take 2 seconds, and with 4,000 files they take about 50.
 
 ## What's checked at run time
