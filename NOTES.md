@@ -1,34 +1,34 @@
 # Notes
 
 ## Open questions
-- **Should a view move off the only machine that has one of its files?** It does, as the ticket on
-  moves doesn't rule it out. But the machine is idle at once, so by rule 3 an overdue view can take it
-  and clear that file before it's copied. If the original is gone for good, the view that moved then
-  never finishes, though it would have by staying. The alternative is to keep such a view where it is.
-- **Should a machine keep its view for a while when the source goes silent?** It's freed at once, and the
-  next view may clear the part that was copied. With `loss=75%`, sources seem gone every few minutes, so
-  two overdue views with long copies, and room for only one, can clear each other's work for a year.
-  That falls short of rule 5, with moves or without. It's left as it is, since any cure would change
-  reports that the ticket on moves says must stay the same.
+- **Should a cleaning come back for the files of a view that was rendering?** The ticket on cleanings
+  clears every copy, but rule 2 outranks it, so a cleaning leaves those files and doesn't count them.
+  They stay until the next cleaning, or until a view needs the room. The alternative is to clear them
+  when the render ends.
+- **Should a cleaning spare a view that's still copying?** It doesn't, since the ticket clears partial
+  copies too, and rule 2 covers only a view that has started. So that view copies its files again, and
+  never finishes if one of them was the last. The alternative is to spare them as a render's are.
 
 ## Rules that must always hold
 1. A view starts only with every exact file version that it named, whole.
-2. Files that a running view needs are never cleared for space.
+2. Files that a running view needs are never cleared for space, not even by a cleaning.
 3. Once a view's waiting limit has passed, it takes any idle machine that can hold its files. But it
    stays queued while no reachable machine has one of them, so as not to block a machine that other
    views could use.
-4. The files that staff put on a machine are never cleared, and no disk holds more than its size. So a
-   machine "can hold" a view's files only if they fit beside those originals.
+4. The files that staff put on a machine are never cleared, not even by a cleaning, and no disk holds
+   more than its size. So a machine "can hold" a view's files only if they fit beside those originals.
 5. No view is forgotten. Given time, it finishes despite lost messages, as long as its files and a
-   machine that can hold them are left. Otherwise the report says why it didn't.
+   machine that can hold them are left. Otherwise the report says why it didn't. The owner accepts one
+   exception for now: when most messages are lost, views can clear each other's copies endlessly.
 6. The report tells the truth about finish times and bytes copied, and every placement has a reason.
 7. A view within its limit is never sent to copy onto a machine that the dispatcher knows to have all
    the files of a queued view. Nor is an overdue view, if that queued view's limit passed at the same
    moment or earlier.
 8. A view that the dispatcher has heard to be rendering on its machine never moves.
 9. A view never moves to a machine that it has moved off.
+10. The size in a cleaning's line is exactly what it cleared.
 
-Moves break none of these rules, whichever messages are lost, repeated or late.
+Moves and cleanings break none of these rules, whichever messages are lost, repeated or late.
 
 ## Other rules
 - A waiting limit counts from the view's submission, and doesn't start again when it's reassigned.
@@ -56,12 +56,15 @@ Moves break none of these rules, whichever messages are lost, repeated or late.
 - A copy doesn't make a view ready or shorten its estimate unless it's sure to survive every order
   that its machine hasn't confirmed.
 - A reason gives what the dispatcher had heard and ordered by then, so the bytes that are really
-  copied can differ from it. But "its files are already there" is always true of the disk.
-- A view's own machine keeps its files from the time that copying begins, but its sources are bound
-  only by that rule on last copies. So an overdue view can clear the last copy of a file whose
-  original is gone, and strand another view.
-- A machine clears copies only for space: first those that no unfinished view needs, and last those
-  that no other machine within reach has.
+  copied can differ from it. But "its files are already there" is true of the disk, unless
+  the machine has been cleaned since the status that the dispatcher last heard.
+- Cleanings aside, a view's own machine keeps its files from the time that copying begins, but its
+  sources are bound only by that rule on last copies. So an overdue view can clear the last copy of a
+  file whose original is gone, and strand another view.
+- Cleanings aside, a machine clears copies only for space: first those that no unfinished view needs,
+  and last those that no other machine within reach has.
+- A machine whose view has no source within reach is freed at once, and its next view may clear the
+  part that was copied.
 - A machine renders one view at a time, and copies only for that view. All render at the same speed.
 - An interrupted copy resumes where it stopped, from any source. An interrupted render starts again.
 - The dispatcher never disappears, though its messages are lost like any others.
@@ -72,7 +75,7 @@ Moves break none of these rules, whichever messages are lost, repeated or late.
 - A finish time is when the render ended, even if the dispatcher heard later. An image on a machine
   that never comes back doesn't count. Images take no disk space and no time to send.
 - The run ends once every view has finished or never can. A file isn't given up for lost while a piece
-  of it is on its way.
+  of it is on its way, nor a view while a machine that's left has its finished image.
 - A view's bytes copied are those stored for it on any machine, including attempts that were dropped.
   The bytes "sent" also include pieces that were lost or not needed.
 
@@ -80,6 +83,8 @@ Moves break none of these rules, whichever messages are lost, repeated or late.
 - A view can move, overdue or not, while its machine is within reach and hasn't been heard to start
   rendering it. That goes by the machine's newest status, so a render that it's heard to have lost
   doesn't count.
+- It doesn't move while its machine has the last copy within reach of one of its files, as the rule on
+  last copies counts them. Neither an original there nor a partial copy holds it back.
 - It moves if its estimated copy on an idle machine is shorter, by `saving` or more, than the estimated
   rest of its copy where it is. Its own copy doesn't compete for a source in either figure.
 - It takes the idle machine with the shortest copy, and a tie goes to the first listed. It leaves out
@@ -101,3 +106,17 @@ Moves break none of these rules, whichever messages are lost, repeated or late.
 - A move prints one line, in place of "is taken off" and "goes to".
 - The bytes "left behind" are all those stored for a view, before or after the move, on machines that it
   moved off and didn't finish on. It finished only on the machine whose report counted.
+
+## Other rules, for an office with `clean` lines
+- A cleaning clears the machine's copies, whole or partial, even a file's last one. An unplugged machine
+  is cleaned too, but one that's switched off misses that cleaning for good.
+- At one instant, outages begin and end first, then come cleanings in listed order, and then everything
+  else. So a render that ends at that instant still keeps its files. Two lines alike are two cleanings.
+- A view that's still copying stays on the machine, and copies its files again from the start. A finished
+  image is kept, though its files aren't.
+- A cleaning sends no message, and the dispatcher doesn't know of it in advance. It learns from the
+  machine's next status, where a copy that has gone or shrunk tells of more than a copy's progress.
+- The run doesn't wait for a cleaning, and one that's due after the end prints nothing.
+- The size counts the cleared bytes that had arrived. As when a view needs the room, a file that only had
+  space set aside gets a "clears" line too.
+- Cleared bytes still count as copied and as left behind, and count again if they're copied again.
