@@ -564,7 +564,11 @@ fn Dispatcher.move_off(self, machine: MachineId, least_saving: Duration) -> Move
     if move.saving() >= least_saving and @keeps_last_copies(other.id, view) { moves.push(move) }
   }
 
-  moves.min_by(move => move.to.copy_time)
+  quickest = try moves.min_by(move => move.to.copy_time)
+
+  // Once the view has left, an overdue one could clear such a copy before it's fetched.
+  if not @roster.last_copies(machine, asset => view.needs.has(asset)).is_empty() { return none }
+  quickest
 }
 
 fn Dispatcher.make_move(edit self, move: Move, edit out: Outbox) {

@@ -640,3 +640,48 @@ test "a saving of 0s is refused" with scenarios {
     expect run_command("-", input: input) == CommandResult { exit_code: 2, stderr }
   })
 }
+
+test "a view stays on the machine that has the last copy of one of its files" with scenarios {
+  input = """
+    file torre@1 size=1GB
+    file city@1 size=10GB
+    file park@1 size=11GB
+    machine archive disk=1GB link=80Mbps has=torre@1
+    machine home disk=11GB link=80Mbps has=city@1
+    machine store disk=11GB link=80Mbps has=park@1
+    machine spare disk=11GB link=80Mbps
+    view a needs=city@1 takes=301s limit=0s
+    view long needs=park@1 takes=1h1s limit=0s
+    view b needs=torre@1,city@1 takes=61s limit=0s
+    view c needs=park@1 takes=61s limit=0s
+    off archive at=3m
+    moves saving=1m
+    """
+
+  expected = """
+    0:00:00  a goes to home: its files are already there
+    0:00:00  long goes to store: its files are already there
+    0:00:00  b goes to spare: its waiting limit has passed, so it accepts copying 11 GB (18m20s)
+    0:03:00  (archive is switched off)
+    0:03:18  archive has gone silent
+    0:05:01  a is done: home finished it at 0:05:01
+    0:19:23  b is done: spare finished it at 0:19:23
+    0:19:23  c goes to spare: its waiting limit has passed, so it accepts copying 11 GB (18m20s)
+    0:38:46  c is done: spare finished it at 0:38:46
+    1:00:01  long is done: store finished it at 1:00:01
+
+    View  Machine  Started  Finished    Bytes copied
+    a     home     0:00:00   0:05:01               0
+    long  store    0:00:00   1:00:01               0
+    b     spare    0:18:22   0:19:23  11,000,000,000
+    c     spare    0:37:45   0:38:46  11,000,000,000
+
+    Finished 4 of 4 views by 1:00:01.
+    Copied 22,000,000,000 bytes (22 GB), and sent 22 GB to do so.
+    Made 0 moves, which left 0 B behind.
+    The network lost 0 of 9,916 messages.
+
+    """
+
+  expect_report(input, expected)
+}

@@ -196,6 +196,7 @@ fn quickest_move(heard: Hearsay, view: ViewId) -> Move? {
   at = try heard.machines.find_where(machine => machine.job == view and not machine.is_silent)
   if heard.machines[at].status.work is :rendering(drawing, _) and drawing == view { return none }
   (own, needs) = (MachineId(at), heard.needs(view))
+  if heard.last_copies(own).any(asset => needs.has(asset)) { return none }
   allowed = heard.idle_with_room(view).filter(id => {
     not heard.departures.has((view, id)) and heard.has_room(id, needs + heard.last_copies(id))
   })

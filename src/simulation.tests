@@ -410,28 +410,31 @@ test "of two views that would save as much, the one that was submitted first mov
   expect result.moves()[0] == first_move
 }
 
-// Once `archive` is gone, the tower is only on `spare`. NOTES.md asks whether `b` should stay
-// there.
-test "an overdue view can clear the last copy of a file on the machine that a view has just left" {
-  (moves, is_stranded) = each(("", false), ("moves saving=1m", true))
-  result = run_office([
-    "file tower@1 size=1GB",
-    "file city@1 size=10GB",
-    "file park@1 size=11GB",
-    "machine archive disk=1GB link=80Mbps has=tower@1",
-    "machine home disk=11GB link=80Mbps has=city@1",
-    "machine store disk=11GB link=80Mbps has=park@1",
-    "machine spare disk=11GB link=80Mbps",
-    "view a needs=city@1 takes=5m limit=0s",
-    "view long needs=park@1 takes=2h limit=0s",
-    "view b needs=tower@1,city@1 takes=1m limit=0s",
-    "view c needs=park@1 takes=1m limit=0s",
-    "off archive at=3m",
-    moves,
-  ])
+// `b` would save most of its copy on `home`. While `archive` is gone, the tower is only on `spare`,
+// where `c` would clear it.
+test "a view doesn't move while its machine has the last copy within reach of one of its files" {
+  (outage, moved_at): (Str, Int?) =
+    each(("", 300), ("off archive at=3m", none), ("unplug archive at=3m for=3m", 360))
 
-  expect result.ending.obstacles.has(ViewId(2)) == is_stranded
-  expect result.finishes.size == if is_stranded { 3 } else { 4 }
+  plan = office_file.parse("""
+    file tower@1 size=1GB
+    file city@1 size=10GB
+    file park@1 size=11GB
+    machine archive disk=1GB link=80Mbps has=tower@1
+    machine home disk=11GB link=80Mbps has=city@1
+    machine store disk=11GB link=80Mbps has=park@1
+    machine spare disk=11GB link=80Mbps
+    view a needs=city@1 takes=5m limit=0s
+    view long needs=park@1 takes=2h limit=0s
+    view b needs=tower@1,city@1 takes=1m limit=0s
+    view c needs=park@1 takes=1m limit=0s
+    moves saving=1m
+    {outage}
+    """)
+
+  var moves = List<Int>()
+  ending = run(plan, 1, 24h, (at, event) => if event is :moved(_) { moves.push(at.seconds()) })
+  expect moves.first() == moved_at and ending.obstacles.is_empty() and ending.at < 3h
 }
 
 // Takes a step, having read from the agenda which message it delivers.
