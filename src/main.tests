@@ -685,3 +685,18 @@ test "a view stays on the machine that has the last copy of one of its files" wi
 
   expect_report(input, expected)
 }
+
+test "a cleaning of a machine that's listed later is refused" with scenarios {
+  input = """
+    file torre@1 size=1500MB
+    machine ipe disk=10GB link=100Mbps has=torre@1
+    clean ipe at=1h
+    clean cedro at=1h
+    machine cedro disk=10GB link=100Mbps
+    """
+
+  stderr = "renders: line 4: no earlier line lists the machine cedro\n"
+  with_tool(() => {
+    expect run_command("-", input: input) == CommandResult { exit_code: 2, stderr }
+  })
+}

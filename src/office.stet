@@ -34,6 +34,9 @@ pub data Outage { machine: MachineId, kind: OutageKind, from: Duration, until: D
 
 pub fn Outage.is_over(self, now: Duration) -> Bool { @until is some(until) and until <= now }
 
+// A time at which a machine is to clear the copies that it has gathered.
+pub data Cleaning { machine: MachineId, at: Duration }
+
 pub type Percent = Int where 0 <= it <= 100
 
 // What the network does to each message.
@@ -51,6 +54,7 @@ pub data Office {
   machines: List<Machine> = [],
   views: List<View> = [],
   outages: List<Outage> = [],
+  cleanings: List<Cleaning> = [],
   conditions: Conditions = Conditions {},
   least_saving: Duration? = none,
 }

@@ -1,5 +1,7 @@
 // Reads the file in which staff describe their office. README.md gives its format.
-import ./office { Asset, Conditions, Machine, MachineId, Office, Outage, OutageKind, Percent, View }
+import ./office {
+  Asset, Cleaning, Conditions, Machine, MachineId, Office, Outage, OutageKind, Percent, View,
+}
 import ./units { Bytes }
 
 pub data Mistake { line_number: Int, message: Text }
@@ -75,6 +77,10 @@ fn Reader.read_assets(self, list: Str) -> List<Asset> {
   assets
 }
 
+fn Reader.read_machine(self, name: Str) -> MachineId {
+  @machine_ids.get(name) else fail bad_line("no earlier line lists the machine {name}")
+}
+
 fn Reader.add_file(edit self, name: Str, edit fields: Fields) {
   (path, version) = name.cut_last('@')
   if path.is_empty() or (version else "").is_empty() or name.has(',') {
@@ -116,11 +122,16 @@ fn Reader.add_view(edit self, name: Str, edit fields: Fields) {
 }
 
 fn Reader.add_outage(edit self, kind: OutageKind, name: Str, edit fields: Fields) {
-  machine = @machine_ids.get(name) else fail bad_line("no earlier line lists the machine {name}")
+  machine = @read_machine(name)
   from = read_time(fields.required("at"))
   until = fields.optional("for").map(length => from + read_time(length))
   if until == from { fail bad_line("an outage has to last longer than 0s") }
   @office.outages.push(Outage { machine, kind, from, until })
+}
+
+fn Reader.add_cleaning(edit self, name: Str, edit fields: Fields) {
+  machine = @read_machine(name)
+  @office.cleanings.push(Cleaning { machine, at: read_time(fields.required("at")) })
 }
 
 fn Reader.set_network(edit self, edit fields: Fields) {
@@ -169,10 +180,11 @@ fn Reader.add_line(edit self, line: Str) {
     "view" => @add_view(name, edit fields)
     "off" => @add_outage(:switched_off, name, edit fields)
     "unplug" => @add_outage(:unplugged, name, edit fields)
+    "clean" => @add_cleaning(name, edit fields)
     "network" => @set_network(edit fields)
     "moves" => @set_moves(edit fields)
     else => fail bad_line(
-      "expected file, machine, view, network, moves, off or unplug, but found {keyword}"
+      "expected file, machine, view, network, moves, clean, off or unplug, but found {keyword}"
     )
   }
 

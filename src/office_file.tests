@@ -70,7 +70,17 @@ test "each mistake is reported with its line" {
     ("moves saving=999ms", "expected a saving from 1s to 365d, but found 999ms"),
     ("moves saving=365d1s", "expected a saving from 1s to 365d, but found 365d1s"),
     ("moves saving=2m at=1m", "moves doesn't take at="),
-    ("print b", "expected file, machine, view, network, moves, off or unplug, but found print"),
+    ("clean", "expected a name after clean"),
+    ("clean at=1h", "expected a name after clean"),
+    ("clean b at=1h", "no earlier line lists the machine b"),
+    ("clean ipê", "at= is missing"),
+    ("clean ipê at=-1s", "expected a time from 0s to 365d, but found -1s"),
+    ("clean ipê at=365d1s", "expected a time from 0s to 365d, but found 365d1s"),
+    ("clean ipê at=1h for=1m", "clean doesn't take for="),
+    (
+      "print b",
+      "expected file, machine, view, network, moves, clean, off or unplug, but found print",
+    ),
   )
 
   expect parse("{start}\n{line}") fails Mistake { line_number: 6, message: _ }
@@ -90,9 +100,14 @@ test "moves are described once, anywhere in the office" {
   expect parse("moves saving=1m\nmoves saving=1m") fails Mistake { line_number: 2, .. }
 }
 
+test "cleanings are kept as listed, even if they're out of order or repeated" {
+  plan = parse("{start}\nclean ipê at=365d\nclean ipê at=0s\nclean ipê at=0s")
+  expect plan.cleanings == [365 * 24h, 0s, 0s].map(at => Cleaning { machine: MachineId(0), at })
+}
+
 test "a damaged file is read or refused, without a panic" (position: u16, new_byte: u8?) {
-  var input =
-    copy "{start}\nnetwork loss=5% delay=2ms..1s\noff ipê at=1m for=2m\nmoves saving=2m".bytes
+  rest = "network loss=5% delay=2ms..1s\noff ipê at=1m for=2m\nmoves saving=2m\nclean ipê at=8h"
+  var input = copy "{start}\n{rest}".bytes
   index = Int(position) % input.size
   if new_byte is some(byte) { input[index] = byte } else { input.truncate(index) }
   _ = parse(input.utf8_lossy()) catch e {
