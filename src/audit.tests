@@ -227,7 +227,7 @@ fn Auditor.observe(edit self, now: Duration, event: Event) {
       @machines[Int(outage.machine)].is_off = false
     }
     :waits(_, _, _) | :blocked(_, _) | :held_back(_, _) | :arranged(_, _) => {}
-    :withdrawn(_, _, _) | :came_back(_) => {}
+    :withdrawn(_, _, _) | :came_back(_) | :cleaned(_, _) | :missed_cleaning(_) => {}
   }
 }
 

@@ -74,6 +74,13 @@ pub fn Disk.make_room(edit self, needs: [Asset], precious: [Asset]) -> List<Asse
   cleared
 }
 
+// Clears every copy but those `in_use`, and returns how many bytes had arrived of each.
+pub fn Disk.clean(edit self, in_use: [Asset]) -> Map<Asset, Size> {
+  cleared = @copies.filter((asset, _) => not in_use.has(asset))
+  @copies.retain((asset, _) => in_use.has(asset))
+  cleared
+}
+
 // Stores a piece of a file if it's the next one that a copy here lacks, and says whether it did.
 pub fn Disk.store(edit self, asset: Asset, offset: Size, length: Size) -> Bool {
   // A copy grows only by the piece that continues it, so it has no gap and no byte counted twice.

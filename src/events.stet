@@ -16,6 +16,7 @@ pub type Event =
   | came_back(MachineId)
   | withdrawn(ViewId, MachineId, Withdrawal)
   // From a workstation
+  | cleaned(MachineId, freed: Size)
   | cleared(MachineId, Asset)
   | received(MachineId, Receipt)
   | started(MachineId, ViewId)
@@ -24,6 +25,7 @@ pub type Event =
   // From the simulation
   | outage_began(Outage)
   | outage_ended(Outage)
+  | missed_cleaning(MachineId)
 
 // Why a view was taken off a machine.
 pub type Withdrawal =

@@ -700,3 +700,89 @@ test "a cleaning of a machine that's listed later is refused" with scenarios {
     expect run_command("-", input: input) == CommandResult { exit_code: 2, stderr }
   })
 }
+
+test "a cleaning clears a copy, and a later view copies it again" with scenarios {
+  input = """
+    file torre@1 size=1500MB
+    machine ipe disk=10GB link=100Mbps has=torre@1
+    machine cedro disk=10GB link=100Mbps
+    view long needs=torre@1 takes=20m1s limit=0s
+    view one needs=torre@1 takes=61s limit=0s
+    view two needs=torre@1 takes=61s limit=0s at=10m
+    clean cedro at=5m
+    """
+
+  expected = """
+    0:00:00  long goes to ipe: its files are already there
+    0:00:00  one goes to cedro: its waiting limit has passed, so it accepts copying 1.5 GB (2m)
+    0:00:00    cedro is told to copy torre@1 from ipe
+    0:00:00    ipe starts long
+    0:02:00    cedro has all of torre@1
+    0:02:00    cedro starts one
+    0:03:01    cedro finishes one
+    0:03:01  one is done: cedro finished it at 0:03:01
+    0:05:00  (cedro is cleaned, which frees 1.5 GB)
+    0:05:00    cedro clears torre@1
+    0:10:00  two goes to cedro: its waiting limit has passed, so it accepts copying 1.5 GB (2m)
+    0:10:00    cedro is told to copy torre@1 from ipe
+    0:12:00    cedro has all of torre@1
+    0:12:00    cedro starts two
+    0:13:01    cedro finishes two
+    0:13:01  two is done: cedro finished it at 0:13:01
+    0:20:01    ipe finishes long
+    0:20:01  long is done: ipe finished it at 0:20:01
+
+    View  Machine  Started  Finished   Bytes copied
+    long  ipe      0:00:00   0:20:01              0
+    one   cedro    0:02:00   0:03:01  1,500,000,000
+    two   cedro    0:12:00   0:13:01  1,500,000,000
+
+    Finished 3 of 3 views by 0:20:01.
+    Copied 3,000,000,000 bytes (3 GB), and sent 3 GB to do so.
+    The network lost 0 of 1,698 messages.
+
+    """
+
+  with_tool(() => {
+    expect run_command("- -v", input: input) == CommandResult { stdout: expected }
+  })
+}
+
+test "a machine that's switched off at that instant misses its cleaning" with scenarios {
+  input = """
+    file torre@1 size=1500MB
+    machine ipe disk=10GB link=100Mbps has=torre@1
+    machine cedro disk=10GB link=100Mbps
+    view long needs=torre@1 takes=20m1s limit=0s
+    view one needs=torre@1 takes=61s limit=0s
+    view two needs=torre@1 takes=61s limit=0s at=10m
+    clean cedro at=5m
+    off cedro at=5m for=2m
+    """
+
+  expected = """
+    0:00:00  long goes to ipe: its files are already there
+    0:00:00  one goes to cedro: its waiting limit has passed, so it accepts copying 1.5 GB (2m)
+    0:03:01  one is done: cedro finished it at 0:03:01
+    0:05:00  (cedro is switched off)
+    0:05:00  (cedro is off, and misses its cleaning)
+    0:05:19  cedro has gone silent
+    0:07:00  (cedro is switched on)
+    0:07:00  cedro is heard from again
+    0:10:00  two goes to cedro: its files are already there
+    0:11:01  two is done: cedro finished it at 0:11:01
+    0:20:01  long is done: ipe finished it at 0:20:01
+
+    View  Machine  Started  Finished   Bytes copied
+    long  ipe      0:00:00   0:20:01              0
+    one   cedro    0:02:00   0:03:01  1,500,000,000
+    two   cedro    0:10:00   0:11:01              0
+
+    Finished 3 of 3 views by 0:20:01.
+    Copied 1,500,000,000 bytes (1.5 GB), and sent 1.5 GB to do so.
+    The network lost 0 of 1,399 messages.
+
+    """
+
+  expect_report(input, expected)
+}

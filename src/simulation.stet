@@ -13,7 +13,7 @@ pub type Obstacle = too_large | no_machine_left | no_copy(Asset)
 // A view that's unfinished and has no obstacle ran out of time.
 pub data Ending { at: Duration, traffic: Traffic, obstacles: Map<ViewId, Obstacle> }
 
-type Happening = deliver(Envelope) | wake(Address) | begin(Outage) | end(Outage)
+type Happening = deliver(Envelope) | wake(Address) | begin(Outage) | end(Outage) | clean(MachineId)
 
 // `turn` keeps things that happen at the same time in the order that they were scheduled.
 type Entry { at: Duration, turn: Int, happening: Happening }
@@ -73,11 +73,13 @@ fn World.new(plan: Office, seed: Int) -> World {
     network: Network(plan, seed),
   }
 
+  // At one instant, things happen in this order: outages, cleanings, and then all the rest.
   for outage in plan.outages {
     world.schedule(outage.from, :begin(outage))
     if outage.until is some(until) { world.schedule(until, :end(outage)) }
   }
 
+  for cleaning in plan.cleanings { world.schedule(cleaning.at, :clean(cleaning.machine)) }
   world.set_alarm(:dispatcher)
   for id in plan.machine_ids() { world.set_alarm(:station(id)) }
   world
@@ -116,6 +118,7 @@ fn World.step(edit self, until: Duration) -> Outbox? {
     :wake(node) => @wake(node, edit out)
     :begin(outage) => @begin_outage(outage, edit out)
     :end(outage) => @end_outage(outage, edit out)
+    :clean(id) => @clean(id, edit out)
   }
 
   @post(out)
@@ -188,6 +191,14 @@ fn World.end_outage(edit self, outage: Outage, edit out: Outbox) {
   if outage.kind is :switched_off {
     _ = @switched_off.swap_remove(outage.machine)
     @set_alarm(:station(outage.machine))
+  }
+}
+
+fn World.clean(edit self, id: MachineId, edit out: Outbox) {
+  if @switched_off.has(id) {
+    out.record(:missed_cleaning(id))
+  } else {
+    @stations[Int(id)].clean(edit out)
   }
 }
 

@@ -6,7 +6,7 @@ import ./units { format_clock, format_size, format_time }
 
 const files_are_there = "its files are already there"
 
-// The dispatcher's decisions and the outages behind them, which every report shows.
+// The dispatcher's decisions, and the outages and cleanings behind them, which every report shows.
 pub fn describe_decision(plan: Office, event: Event) -> Text? {
   match event {
     :placed(view, offer, reason) => {
@@ -42,6 +42,8 @@ pub fn describe_decision(plan: Office, event: Event) -> Text? {
     }
     :outage_began(outage) => "({plan.machine(outage.machine).name} is {outage.kind.beginning})"
     :outage_ended(outage) => "({plan.machine(outage.machine).name} is {outage.kind.ending})"
+    :cleaned(id, freed) => "({plan.machine(id).name} is cleaned, which frees {format_size(freed)})"
+    :missed_cleaning(id) => "({plan.machine(id).name} is off, and misses its cleaning)"
     else => none
   }
 }

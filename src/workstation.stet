@@ -2,7 +2,7 @@
 // it has everything, serve its peers, and keep telling the dispatcher where it stands.
 import ./disk { Disk }
 import ./events { Outbox, Receipt }
-import ./office { Machine, MachineId, ViewId }
+import ./office { Asset, Machine, MachineId, ViewId }
 import ./protocol { Address, Job, Message, Order, Piece, Status, Transfer, Work }
 import ./units
 
@@ -109,6 +109,18 @@ pub fn Workstation.receive(
 // The power fails. The disk survives, with the message numbers and any finished image.
 pub fn Workstation.lose_power(edit self, edit out: Outbox) {
   if @task is not :finished(_, _) { @drop_task(edit out) }
+}
+
+// Clears the copies that it has gathered, except those of a view that it's rendering. The
+// dispatcher learns of it from the next status.
+pub fn Workstation.clean(edit self, edit out: Outbox) {
+  in_use: [Asset] = if @task is :rendering(job, _) { job.needs } else { [] }
+  cleared = @disk.clean(in_use)
+  out.record(:cleaned(@id, cleared.values().sum()))
+  for asset, _ in cleared { out.record(:cleared(@id, asset)) }
+
+  // A view that's still copying starts again, so its files need their space back.
+  if @task is :copying(job) { _ = @disk.make_room(job.needs, []) }
 }
 
 fn Workstation.work(self) -> Work {

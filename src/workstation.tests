@@ -90,3 +90,38 @@ test "a power cut loses a render, but not a finished image" {
   station.lose_power(edit out)
   expect station.work() == :finished(lobby, 1m)
 }
+
+const first_piece = Piece { asset: new_tower, offset: 0, length: 10 }
+const last_piece = Piece { asset: new_tower, offset: 10, length: 5 }
+
+fn Workstation.cleaned(edit self) -> Outbox {
+  var out = Outbox {}
+  @clean(edit out)
+  out
+}
+
+test "a cleaning leaves a render its files, but not a finished image" {
+  var station = station()
+  _ = station.hear(0s, lobby_order(1, new_tower))
+  _ = station.hear(1s, :piece(first_piece))
+  _ = station.hear(2s, :piece(last_piece))
+  expect station.cleaned() == Outbox { events: [:cleaned(here, 0)] }
+  expect station.disk.has(new_tower) and station.work() == :rendering(lobby, 2s)
+
+  _ = station.woken(62s)
+  expect station.cleaned() == Outbox { events: [:cleaned(here, 15), :cleared(here, new_tower)] }
+  expect station.disk.has(old_tower) and not station.disk.has(new_tower)
+  expect station.work() == :finished(lobby, 2s)
+}
+
+test "a view that's cleaned while it copies starts its copy again" {
+  var station = station()
+  _ = station.hear(0s, lobby_order(1, new_tower))
+  _ = station.hear(1s, :piece(first_piece))
+  expect station.cleaned() == Outbox { events: [:cleaned(here, 10), :cleared(here, new_tower)] }
+  expect station.hear(1500ms, :piece(last_piece)) == Outbox {}
+
+  expect station.woken(2s).envelopes[0].message == :request(first_piece)
+  _ = station.hear(3s, :piece(first_piece))
+  expect station.hear(4s, :piece(last_piece)).events.last() == :started(here, lobby)
+}
