@@ -437,6 +437,56 @@ test "a view doesn't move while its machine has the last copy within reach of on
   expect moves.first() == moved_at and ending.obstacles.is_empty() and ending.at < 3h
 }
 
+// `b` has copied the tower to `spare` by 101s, and renders there for a minute.
+const tower_on_spare = """
+  {two_machines}
+  view a needs=tower@1 takes=1h limit=0s
+  view b needs=tower@1 takes=1m limit=0s
+  """
+
+const home = MachineId(0)
+const spare = MachineId(1)
+
+fn Run.cleanings(self) -> List<Event> {
+  @events.filter(event => event is :cleaned(_, _) | :missed_cleaning(_))
+}
+
+test "at one instant, outages come first, then cleanings as listed, and then the rest" {
+  result = run_office([
+    tower_on_spare,
+    "view c needs= takes=1m limit=0s at=10m",
+    "clean spare at=10m",
+    "clean home at=10m",
+    "clean spare at=10m",
+    "off spare at=599s for=1s",
+    "off home at=10m for=1s",
+  ])
+
+  expect result.cleanings()
+    == [:cleaned(spare, 1_000_000_000), :missed_cleaning(home), :cleaned(spare, 0)]
+  last = result.events.find(:cleaned(spare, 0)) else panic("it's listed above")
+  expect result.events[last + 1] is :placed(view, _, _) and view == ViewId(2)
+}
+
+test "a render keeps its files through a cleaning, even at the instant that it ends" {
+  some(:finished(_, render)) = run_office([tower_on_spare]).events
+      .first_where(event => event is :finished(_, _))
+    else panic("`b` finishes")
+
+  (at, freed): (Duration, Size) =
+    each((render.started + 1ms, 0), (render.finished, 0), (render.finished + 1ms, 1_000_000_000))
+
+  result = run_office([tower_on_spare, "clean spare at={at.ms()}ms"])
+  expect result.cleanings() == [:cleaned(spare, freed)]
+  expect result.finishes == ["b spare 160", "a home 3600"]
+}
+
+test "bytes that a cleaning takes from a view that's copying are copied, and counted, again" {
+  result = run_office([tower_on_spare, "clean spare at=50500ms"])
+  expect result.cleanings() == [:cleaned(spare, 500_000_000)]
+  expect result.finishes == ["b spare 211", "a home 3600"] and result.copied() == 1_500_000_000
+}
+
 // Takes a step, having read from the agenda which message it delivers.
 fn World.watch_step(edit self) -> audit.Step? {
   next = @agenda.peek()?.happening
