@@ -487,6 +487,25 @@ test "bytes that a cleaning takes from a view that's copying are copied, and cou
   expect result.finishes == ["b spare 211", "a home 3600"] and result.copied() == 1_500_000_000
 }
 
+// `spare` has all of the tower at 1.3s, but is unplugged before it can say so. Its next status
+// shows no progress, so the dispatcher has no new order for it.
+test "a file that's cleaned before it's heard to be whole is copied again" {
+  result = run_office([
+    "file tower@1 size=10MB",
+    "file park@1 size=10MB",
+    "machine home disk=1GB link=80Mbps has=tower@1,park@1",
+    "machine spare disk=1GB link=80Mbps",
+    "view a needs=tower@1 takes=1h limit=0s",
+    "view b needs=tower@1,park@1 takes=1m limit=0s",
+    "network delay=100ms",
+    "unplug spare at=1350ms for=1s",
+    "clean spare at=2s",
+  ])
+
+  expect result.cleanings() == [:cleaned(spare, 10_000_000)]
+  expect result.finishes == ["b spare 65", "a home 3600"]
+}
+
 // Takes a step, having read from the agenda which message it delivers.
 fn World.watch_step(edit self) -> audit.Step? {
   next = @agenda.peek()?.happening

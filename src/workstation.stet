@@ -19,7 +19,8 @@ pub spec fn job_of(task: Task) -> Job? {
   if task is :copying(job) | :rendering(job, _) { job } else { none }
 }
 
-type Fetch { transfer: Transfer, ask_at: Duration }
+// `ask_at` is none while the file is whole.
+type Fetch { transfer: Transfer, ask_at: Duration? }
 
 pub type Workstation {
   id: MachineId,
@@ -56,7 +57,7 @@ pub fn Workstation.new(id: MachineId, machine: Machine, round_trip: Duration) ->
 // When `wake` next has something to do.
 pub fn Workstation.alarm(self) -> Duration {
   var alarm = @report_at
-  if @fetch is some(fetch) { alarm = min(alarm, fetch.ask_at) }
+  if @fetch?.ask_at is some(ask_at) { alarm = min(alarm, ask_at) }
   if @task is :rendering(job, started) { alarm = min(alarm, started + job.render_time) }
   alarm
 }
@@ -73,7 +74,10 @@ pub fn Workstation.wake(edit self, now: Duration, edit out: Outbox) {
     @report_at = now
   }
 
-  if @fetch is some(fetch) and now >= fetch.ask_at { @ask_for_piece(now, fetch.transfer, edit out) }
+  if @fetch is some(Fetch { transfer, ask_at: some(ask_at) }) and now >= ask_at {
+    @ask_for_piece(now, transfer, edit out)
+  }
+
   if now >= @report_at { @report(now, edit out) }
 }
 
@@ -120,7 +124,11 @@ pub fn Workstation.clean(edit self, edit out: Outbox) {
   for asset, _ in cleared { out.record(:cleared(@id, asset)) }
 
   // A view that's still copying starts again, so its files need their space back.
-  if @task is :copying(job) { _ = @disk.make_room(job.needs, []) }
+  :copying(job) = @task else return
+  _ = @disk.make_room(job.needs, [])
+
+  // The dispatcher may never hear that the file was whole, and then it won't order it again.
+  if edit @fetch is some(fetch) and fetch.ask_at is none { fetch.ask_at = @report_at }
 }
 
 fn Workstation.work(self) -> Work {
@@ -156,7 +164,10 @@ fn Workstation.obey(edit self, now: Duration, order: Order, edit out: Outbox) {
   }
 
   @fetch = none
-  if order.transfer is some(transfer) { @ask_for_piece(now, transfer, edit out) }
+  if @task is :copying(_) and order.transfer is some(transfer) {
+    @ask_for_piece(now, transfer, edit out)
+  }
+
   @start_if_ready(now, edit out)
   @report(now, edit out)
 }
@@ -176,7 +187,7 @@ fn Workstation.accept(edit self, job: Job, edit out: Outbox) {
 fn Workstation.ask_for_piece(edit self, now: Duration, transfer: Transfer, edit out: Outbox) {
   asset = transfer.asset
   if @disk.has(asset) {
-    @fetch = none
+    @fetch = Fetch { transfer, ask_at: none }
     return
   }
 

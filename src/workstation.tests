@@ -125,3 +125,13 @@ test "a view that's cleaned while it copies starts its copy again" {
   _ = station.hear(3s, :piece(first_piece))
   expect station.hear(4s, :piece(last_piece)).events.last() == :started(here, lobby)
 }
+
+test "a late order doesn't have a finished view's cleaned file copied again" {
+  var station = station()
+  _ = station.hear(0s, lobby_order(1, new_tower))
+  _ = station.hear(1s, :piece(first_piece))
+  _ = station.hear(2s, :piece(last_piece))
+  _ = station.woken(62s)
+  _ = station.cleaned()
+  expect station.hear(63s, lobby_order(2, new_tower)).envelopes.all(sent => sent.to is :dispatcher)
+}
