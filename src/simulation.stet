@@ -209,6 +209,12 @@ fn World.obstacle(self, id: ViewId) -> Obstacle? {
   if not @plan.machines.any(machine => machine.can_hold(needs)) { return :too_large }
   left = @plan.machine_ids().filter(machine => not @gone_for_good.has(machine))
   if not left.any(machine => @plan.machine(machine).can_hold(needs)) { return :no_machine_left }
+
+  // A cleaning may have cleared the files of an image that the dispatcher has yet to hear of.
+  if left.any(machine => @stations[Int(machine)].task is :finished(view, _) and view == id) {
+    return none
+  }
+
   missing = needs.filter(asset => not left.any(machine => @stations[Int(machine)].disk.has(asset)))
   if missing.all(asset => @is_help_on_its_way(id, asset)) { none } else { :no_copy(missing[0]) }
 }

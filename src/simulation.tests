@@ -506,6 +506,21 @@ test "a file that's cleaned before it's heard to be whole is copied again" {
   expect result.finishes == ["b spare 65", "a home 3600"]
 }
 
+// `spare` finishes `b` while it's cut off, and then clears the tower's last copy.
+test "the run waits for a finished image, though a cleaning has cleared its view's files" {
+  result = run_office([
+    two_machines,
+    "view a needs=tower@1 takes=1m limit=0s",
+    "view b needs=tower@1 takes=1m limit=0s",
+    "off home at=2m",
+    "unplug spare at=2m for=1h",
+    "clean spare at=10m",
+  ])
+
+  expect result.cleanings() == [:cleaned(spare, 1_000_000_000)]
+  expect result.finishes == ["a home 60", "b spare 160"]
+}
+
 // Takes a step, having read from the agenda which message it delivers.
 fn World.watch_step(edit self) -> audit.Step? {
   next = @agenda.peek()?.happening
