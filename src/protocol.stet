@@ -53,15 +53,21 @@ pub fn Status.differs_from(self, earlier: Status) -> Bool {
     every asset: Asset { @has_whole(asset) == earlier.has_whole(asset) }
   }
 
+  // So is a copy that a cleaning has set back.
+  claim if not result {
+    every asset, bytes in earlier.copies { @copies.get(asset) is some(later) and later >= bytes }
+  }
+
   if @order_number != earlier.order_number or @work != earlier.work { return true }
   if @copies.size != earlier.copies.size { return true }
 
-  // Only a new order rearranges a disk, so the copies can be compared by position.
+  // Only an order or a cleaning rearranges a disk, so the copies can be compared by position.
   for at in 0..@copies.size {
     asset = @copies.key_at(at)
     is_whole = @copies.value_at(at) == asset.size
     was_whole = earlier.copies.value_at(at) == asset.size
     if asset != earlier.copies.key_at(at) or is_whole != was_whole { return true }
+    if @copies.value_at(at) < earlier.copies.value_at(at) { return true }
   }
 
   false

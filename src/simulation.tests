@@ -521,6 +521,19 @@ test "the run waits for a finished image, though a cleaning has cleared its view
   expect result.finishes == ["a home 60", "b spare 160"]
 }
 
+// When `home` is free, `b` has only 40s of its copy left, which is too little to move for.
+test "a view may move once it's heard that a cleaning has cleared its partial copy" {
+  result = run_office([
+    two_machines,
+    "view a needs=tower@1 takes=1m limit=0s",
+    "view b needs=tower@1 takes=1m limit=0s",
+    "moves saving=1m",
+    "clean spare at=71s",
+  ])
+
+  expect result.moves() == [(1, 1, 0)] and result.finishes == ["a home 60", "b home 132"]
+}
+
 // Takes a step, having read from the agenda which message it delivers.
 fn World.watch_step(edit self) -> audit.Step? {
   next = @agenda.peek()?.happening
