@@ -5,13 +5,14 @@ import ./events { Event, Receipt }
 import ./hearsay { Hearsay }
 import ./ledger { Ledger }
 import ./network { Traffic }
-import ./office { Asset, MachineId, Office, ViewId }
+import ./office { Asset, Cleaning, MachineId, Office, Outage, ViewId }
 import ./protocol { Envelope, Piece }
 import ./reasons { Reasons }
 
 // `held` is how many bytes of each file are on the disk, and `job` is the view in the newest order
 // that has reached it. `guarded` has the files that it was known to have when it was given its
-// view, and so mustn't clear the last copy of.
+// view, and so mustn't clear the last copy of. `cleaned` has each file that a cleaning has cleared,
+// and the number of the last status that was sent before then.
 type Seen {
   held: Map<Asset, Int>,
   running: (ViewId, Duration)? = none,
@@ -20,10 +21,14 @@ type Seen {
   job: ViewId? = none,
   is_off: Bool = false,
   guarded: Set<Asset> = Set(),
+  status_number: Int = 0,
+  cleaned: Map<Asset, Int> = Map(),
 }
 
+// `cleanings` has those that are still to come, with the next one last.
 pub type Auditor {
   plan: Office,
+  cleanings: List<Cleaning>,
   machines: List<Seen>,
   heard: Hearsay,
   reasons: Reasons,
@@ -36,7 +41,15 @@ pub fn Auditor.new(plan: Office) -> Auditor {
     held: Map.of(machine.originals.keys(), asset => (asset, Int(asset.size))),
   })
 
-  Auditor { plan, machines, heard: Hearsay(plan), reasons: Reasons(), ledger: Ledger(plan) }
+  cleanings = plan.cleanings.sorted_by(cleaning => cleaning.at).reversed()
+  Auditor {
+    plan,
+    cleanings,
+    machines,
+    heard: Hearsay(plan),
+    reasons: Reasons(),
+    ledger: Ledger(plan),
+  }
 }
 
 // One step of a run: the message that arrived, if any, and what its node then recorded and sent.
@@ -44,6 +57,7 @@ pub data Step { now: Duration, delivered: Envelope?, recorded: List<Event>, sent
 
 pub fn Auditor.check_step(edit self, step: Step) {
   is_review_due = @is_review_due(step)
+  @check_cleaning(step)
   if step.delivered is some(envelope) { @note_delivery(step.now, envelope) }
   for event in step.recorded {
     if event is :received(id, receipt) { @check_receipt(id, receipt, step.delivered) }
@@ -60,12 +74,58 @@ pub fn Auditor.check_step(edit self, step: Step) {
     if envelope is Envelope { to: :station(id), message: :order(order), .. } {
       @heard.note_order(id, order)
     }
+
+    if envelope is Envelope { from: :station(id), message: :status(status), .. } {
+      @machines[Int(id)].status_number = status.number
+    }
   }
 
   @heard.check_silence(step.now)
   @heard.check_jobs()
   @check_limits(step.now)
   if not step.recorded.is_empty() { @check_busy_machines() }
+}
+
+// Once a cleaning is due, only outages can come before it. It clears all but the originals and a
+// render's files, says how much that is, and does nothing else.
+fn Auditor.check_cleaning(edit self, step: Step) {
+  is_cleaning = step.recorded.any(event => event is :cleaned(_, _) | :missed_cleaning(_))
+  if not is_cleaning {
+    if @cleanings.last() is some(next) and next.at <= step.now {
+      expect next.at == step.now and step.delivered is none and step.sent == []
+      expect step.recorded.first() is none | some(:outage_began(_) | :outage_ended(_))
+    }
+
+    return
+  }
+
+  Cleaning { machine: id, at } = @cleanings.pop() else panic("no cleaning is left")
+  expect at == step.now and step.sent == []
+  if @plan.outages.any(outage => {
+    outage.machine == id and outage.kind is :switched_off and is_during(outage, at)
+  }) {
+    expect step.recorded == [:missed_cleaning(id)]
+    return
+  }
+
+  var kept = @plan.machines[Int(id)].originals.keys()
+  edit seen = @machines[Int(id)]
+  if seen.running is some((view, _)) { kept += @plan.views[Int(view)].needs }
+  doomed = seen.held.filter((asset, _) => not kept.has(asset))
+  expect step.recorded[0] == :cleaned(id, doomed.values().sum())
+  expect doomed.all((asset, _) => step.recorded.count(event => event == :cleared(id, asset)) == 1)
+  expect step.recorded[1..].all(event => event is :cleared(machine, _) and machine == id)
+  for asset, _ in doomed { seen.cleaned[asset] = seen.status_number }
+}
+
+fn is_during(outage: Outage, now: Duration) -> Bool {
+  outage.from <= now and not (outage.until is some(until) and until <= now)
+}
+
+// Whether a cleaning has cleared this file since the newest status that the dispatcher has.
+fn Auditor.is_cleaned_unheard(self, id: MachineId, asset: Asset) -> Bool {
+  @machines[Int(id)].cleaned.get(asset) is some(number)
+    and @heard.machines[Int(id)].status.number <= number
 }
 
 // Whether this step shows that the dispatcher has looked over its queue, or should have.
@@ -80,7 +140,7 @@ fn Auditor.is_review_due(self, step: Step) -> Bool {
 
 fn Auditor.note_delivery(edit self, now: Duration, envelope: Envelope) {
   for outage in @plan.outages {
-    if outage.from <= now and not (outage.until is some(until) and until <= now) {
+    if is_during(outage, now) {
       expect not [envelope.from, envelope.to].has(:station(outage.machine))
     }
   }
@@ -149,17 +209,19 @@ fn Auditor.is_last_wanted_copy(self, machine: MachineId, asset: Asset) -> Bool {
   holders == [machine] and @heard.is_wanted(asset)
 }
 
-// This leaves out a copy that an earlier order may still clear, if that order was excused.
+// This leaves out a copy that an earlier order may still clear, if that order was excused, and one
+// that the dispatcher can't know to be the last.
 fn Auditor.guard_copies(edit self, id: MachineId) {
   guarded = @heard.machines[Int(id)].status.copies.keys().filter(asset => {
+    if @plan.machine_ids().any(other => @is_cleaned_unheard(other, asset)) { return false }
     @heard.keeps(id, asset) or (@heard.has(id, asset) and @machines[Int(id)].guarded.has(asset))
   })
 
   @machines[Int(id)].guarded = Set.of(guarded)
 }
 
-// An overdue view may clear any copy, and a machine that falls silent takes its own out of reach.
-// Either can remove a copy that the views already placed were relying on.
+// An overdue view or a cleaning may clear any copy, and a machine that falls silent takes its own
+// out of reach. Each can remove a copy that the views already placed were relying on.
 fn Auditor.excuse_stranding(edit self) {
   for edit seen in @machines { seen.guarded.clear() }
 }
@@ -219,7 +281,7 @@ fn Auditor.observe(edit self, now: Duration, event: Event) {
       expect @drawn.has((view, render.machine, render.started, render.finished))
       expect not @heard.finished.has(view)
     }
-    :went_silent(_) => @excuse_stranding()
+    :went_silent(_) | :cleaned(_, _) => @excuse_stranding()
     :outage_began(outage) => if outage.kind is :switched_off {
       @machines[Int(outage.machine)].is_off = true
     }
@@ -227,19 +289,21 @@ fn Auditor.observe(edit self, now: Duration, event: Event) {
       @machines[Int(outage.machine)].is_off = false
     }
     :waits(_, _, _) | :blocked(_, _) | :held_back(_, _) | :arranged(_, _) => {}
-    :withdrawn(_, _, _) | :came_back(_) | :cleaned(_, _) | :missed_cleaning(_) => {}
+    :withdrawn(_, _, _) | :came_back(_) | :missed_cleaning(_) => {}
   }
 }
 
-// This is held to the real disk.
+// This is held to the real disk, as far as the dispatcher can have heard of its cleanings.
 fn Auditor.check_files_are_there(self, view: ViewId, id: MachineId) {
-  expect @heard.needs(view).all(asset => @has(id, asset))
+  expect @heard.needs(view).all(asset => @has(id, asset) or @is_cleaned_unheard(id, asset))
 }
 
 // Each wanted copy that the dispatcher counts on is really there, whichever orders have arrived.
 pub fn Auditor.check_beliefs(self, id: MachineId, is_counted_on: fn(Asset) -> Bool) {
   for asset, _ in @heard.machines[Int(id)].status.copies {
-    if is_counted_on(asset) and not @has(id, asset) { expect not @heard.is_wanted(asset) }
+    if is_counted_on(asset) and not @has(id, asset) {
+      expect not @heard.is_wanted(asset) or @is_cleaned_unheard(id, asset)
+    }
   }
 }
 

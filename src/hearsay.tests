@@ -40,7 +40,8 @@ pub fn Hearsay.is_news(self, from: MachineId, status: Status) -> Bool {
     and (heard.is_silent
       or status.order_number != heard.status.order_number
       or status.work != heard.status.work
-      or status.copies.any((asset, bytes) => bytes == asset.size and not @has(from, asset)))
+      or status.copies.any((asset, bytes) => bytes == asset.size and not @has(from, asset))
+      or heard.status.copies.any((asset, bytes) => (status.copies.get(asset) else -1) < bytes))
 }
 
 pub fn Hearsay.hear(edit self, now: Duration, from: MachineId, status: Status) {

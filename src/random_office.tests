@@ -183,3 +183,19 @@ pub fn uneven(seed: Int, is_reliable: Bool) -> Text {
 
   with_moves(text, seed)
 }
+
+// Adds cleanings of the office's machines, in no order. Some share an instant with each other or
+// with an outage or a submission, and the rest can fall at any point in a copy.
+pub fn with_cleanings(text: Str, seed: Int) -> Text {
+  var rng = random.new(seed + 1), lines = "{text}\n"
+  names = text.lines()
+    .filter(line => line.starts_with("machine "))
+    .map(line => { line.words().get(1) else panic("a machine has a name") })
+
+  for _ in 0..rng.between(1, 30) {
+    unit = [1, 1000, 10_000][rng.below(3)]
+    lines.add("clean {names[rng.below(names.size)]} at={rng.below(240_000 / unit) * unit}ms\n")
+  }
+
+  lines
+}

@@ -560,6 +560,10 @@ fn audit_run(text: Str, seed: Int, is_reliable: Bool, mended_at: Duration? = non
       auditor.check_disk(id, world.stations[Int(id)].disk.copies)
     }
 
+    if step.recorded.first() is some(:cleaned(id, _)) {
+      auditor.check_disk(id, world.stations[Int(id)].disk.copies)
+    }
+
     for peer in world.dispatcher.roster.peers {
       auditor.check_beliefs(peer.id, asset => peer.will_keep(asset))
     }
@@ -690,6 +694,28 @@ test "every rule holds in the other kinds of office when their views may move" (
 test "every rule holds in enough offices with moves to meet the rare cases" {
   set_time_limit(120s)
   for seed in 0..300 { audit_lossy_moves(seed) }
+}
+
+fn audit_cleanings(seed: Int) {
+  text = match seed % 8 {
+    0 => random_office.crowded(seed, true)
+    1 => random_office.crowded(seed, false)
+    2 => random_office.crowded(seed, false).replace("MB", "B")
+    3 => random_office.shortage(seed)
+    4 => random_office.churn(seed)
+    5 => random_office.last_minute(seed)
+    6 => random_office.uneven(seed, true)
+    else => random_office.uneven(seed, false)
+  }
+
+  audit_run(random_office.with_cleanings(text, seed), seed, false, mended_at: 12h)
+}
+
+test "every rule holds while machines are cleaned" (seed: u32) { audit_cleanings(seed) }
+
+test "every rule holds in enough offices with cleanings to meet the rare cases" {
+  set_time_limit(120s)
+  for seed in 0..800 { audit_cleanings(seed) }
 }
 
 test "a seed always gives the same run" {
