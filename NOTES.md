@@ -120,3 +120,4 @@ Moves and cleanings break none of these rules, whichever messages are lost, repe
 - The size counts the cleared bytes that had arrived. As when a view needs the room, a file that only had
   space set aside gets a "clears" line too.
 - Cleared bytes still count as copied and as left behind, and count again if they're copied again.
+  A piece that the network repeats is sent once, but can be stored both before a cleaning and after it.

@@ -23,6 +23,7 @@ type Seen {
   guarded: Set<Asset> = Set(),
   status_number: Int = 0,
   cleaned: Map<Asset, Int> = Map(),
+  stored_at: Map<(MachineId, Piece), Duration> = Map(),
 }
 
 // `cleanings` has those that are still to come, with the next one last.
@@ -60,7 +61,7 @@ pub fn Auditor.check_step(edit self, step: Step) {
   @check_cleaning(step)
   if step.delivered is some(envelope) { @note_delivery(step.now, envelope) }
   for event in step.recorded {
-    if event is :received(id, receipt) { @check_receipt(id, receipt, step.delivered) }
+    if event is :received(id, receipt) { @check_receipt(step.now, id, receipt, step.delivered) }
     @observe(step.now, event)
     @reasons.observe(@heard, step.now, event)
     @heard.observe(step.now, event)
@@ -164,13 +165,29 @@ fn Auditor.note_delivery(edit self, now: Duration, envelope: Envelope) {
 }
 
 // What's stored is the piece that has just arrived, and it continues the copy.
-fn Auditor.check_receipt(self, id: MachineId, receipt: Receipt, delivered: Envelope?) {
+fn Auditor.check_receipt(
+  edit self,
+  now: Duration,
+  id: MachineId,
+  receipt: Receipt,
+  delivered: Envelope?,
+) {
   offset = @received(id, receipt.asset)
   piece = Piece { asset: receipt.asset, offset, length: receipt.bytes }
   expect delivered
     == Envelope { from: :station(receipt.source), to: :station(id), message: :piece(piece) }
   expect receipt.view == @machines[Int(id)].job
   expect receipt.is_last == (offset + receipt.bytes == receipt.asset.size)
+
+  // If a cleaning comes between a piece and the network's repeat of it, it's sent once and stored
+  // twice.
+  conditions = @plan.conditions
+  edit seen = @machines[Int(id)]
+  is_repeat = seen.stored_at.put((receipt.source, piece), now) is some(earlier)
+    and seen.cleaned.has(piece.asset)
+    and conditions.duplicates > 0
+    and now - earlier <= conditions.max_delay - conditions.min_delay
+  if is_repeat { @ledger.note_repeat(receipt.bytes) } else { seen.copied += receipt.bytes }
 }
 
 fn Auditor.check_sending(self, envelope: Envelope, delivered: Envelope?) {
@@ -248,7 +265,6 @@ fn Auditor.observe(edit self, now: Duration, event: Event) {
       machine = @plan.machines[Int(id)]
       edit seen = @machines[Int(id)]
       seen.held.get_or_insert(receipt.asset, 0) += receipt.bytes
-      seen.copied += receipt.bytes
       expect seen.held[receipt.asset] <= receipt.asset.size
       expect seen.held.values().sum() <= machine.disk_size
       expect seen.copied * 1000 <= machine.link * now.ms()

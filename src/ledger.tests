@@ -25,7 +25,8 @@ fn Account.left_behind(self) -> Int {
 }
 
 // A piece that repeats the last one to the same machine may be merged with it on the network. So
-// `fresh` leaves those out, and `all` doesn't.
+// `fresh` leaves those out, and `all` doesn't. `repeated` has the bytes that may have been stored
+// twice from one sending.
 pub type Ledger {
   plan: Office,
   views: List<Account>,
@@ -33,6 +34,7 @@ pub type Ledger {
   last_pieces: Map<Address, (Address, Piece)> = Map(),
   fresh: Traffic = Traffic {},
   all: Traffic = Traffic {},
+  repeated: Int = 0,
 }
 
 pub fn Ledger.new(plan: Office) -> Ledger {
@@ -65,6 +67,8 @@ pub fn Ledger.note_image(edit self, view: ViewId, machine: MachineId, started: D
     )
   }
 }
+
+pub fn Ledger.note_repeat(edit self, bytes: Int) { @repeated += bytes }
 
 pub fn Ledger.note_sending(edit self, envelope: Envelope) {
   var bytes = 0, is_fresh = true
@@ -118,7 +122,7 @@ fn Ledger.check_totals(self, bytes_line: Str, messages_line: Str, traffic: Traff
   expect messages_line
     == "The network lost {traffic.lost.with_commas()} of {traffic.messages.with_commas()} messages."
 
-  expect copied <= traffic.file_bytes
+  expect copied - @repeated <= traffic.file_bytes
   expect @fresh.file_bytes <= traffic.file_bytes <= @all.file_bytes
   expect @fresh.messages <= traffic.messages <= @all.messages
 }

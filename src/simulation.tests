@@ -713,9 +713,10 @@ fn audit_cleanings(seed: Int) {
 
 test "every rule holds while machines are cleaned" (seed: u32) { audit_cleanings(seed) }
 
+// In the last two offices, a piece that the network repeats is stored before a cleaning and after.
 test "every rule holds in enough offices with cleanings to meet the rare cases" {
   set_time_limit(120s)
-  for seed in 0..800 { audit_cleanings(seed) }
+  for seed in List.filled_by(800, at => at) + [26_929, 39_233] { audit_cleanings(seed) }
 }
 
 test "a seed always gives the same run" {
