@@ -7,10 +7,13 @@ pub type Disk { pub readonly machine: Machine, pub readonly copies: Map<Asset, S
   // It never holds more than its size.
   claim space_for(@machine.originals.keys()) + space_for(@copies.keys()) <= @machine.disk_size
   claim every asset, bytes in @copies { bytes <= asset.size }
-  // Its originals are never cleared.
+  // Its originals are never cleared, and aren't among its copies.
+  claim every asset, _ in @copies { not @machine.originals.has(asset) }
   claim every method { @machine == (old self).machine }
 
 spec fn space_for(assets: [Asset]) -> Int { assets.sum(asset => Int(asset.size)) }
+
+pub spec fn Disk.copied_bytes(self) -> Int { @copies.values().sum() }
 
 pub fn Disk.new(machine: Machine) -> Disk {
   require machine.can_hold([])
@@ -76,6 +79,18 @@ pub fn Disk.make_room(edit self, needs: [Asset], precious: [Asset]) -> List<Asse
 
 // Clears every copy but those `in_use`, and returns how many bytes had arrived of each.
 pub fn Disk.clean(edit self, in_use: [Asset]) -> Map<Asset, Size> {
+  // It takes no original and no byte of a file in use, and leaves no other copy.
+  claim every asset in in_use { @received(asset) == (old self).received(asset) }
+  claim every asset, _ in result { not @machine.originals.has(asset) }
+  claim every asset, _ in @copies { in_use.has(asset) }
+
+  // It returns just the copies that have gone, and their bytes are all that the disk has lost.
+  claim every asset: Asset {
+    result.get(asset) == if @copies.has(asset) { none } else { (old self).copies.get(asset) }
+  }
+
+  claim result.values().sum() == (old self).copied_bytes() - @copied_bytes()
+
   cleared = @copies.filter((asset, _) => not in_use.has(asset))
   @copies.retain((asset, _) => in_use.has(asset))
   cleared

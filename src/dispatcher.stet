@@ -524,10 +524,19 @@ spec fn Dispatcher.allows(self, move: Move) -> Bool {
     and not @moved_off.has((move.view, move.to.machine))
 }
 
+// Whether each of the view's files that its machine has a whole copy of is safe on another too.
+spec fn Dispatcher.leaves_no_last_copy(self, move: Move) -> Bool {
+  from = @roster.peers.get(Int(move.from.machine)) else return false
+  view = @plan.views.get(Int(move.view)) else return false
+  every asset in view.needs {
+    if from.status.has_whole(asset) { @roster.is_kept_elsewhere(asset, move.from.machine) }
+  }
+}
+
 // The move that saves most, if any saves enough. A tie goes to the view that was submitted first,
 // and then to the one that's listed first.
 fn Dispatcher.best_move(self) -> Move? {
-  claim if result is some(move) { @allows(move) }
+  claim if result is some(move) { @allows(move) and @leaves_no_last_copy(move) }
 
   // Nothing moves unless the office asks for moves, and then only to save as much as it says.
   claim if result is some(move) {
@@ -546,6 +555,8 @@ fn Dispatcher.move_off(self, machine: MachineId, least_saving: Duration) -> Move
     @allows(move) and move.from.copy_time - move.to.copy_time >= least_saving
   }
 
+  claim if result is some(move) { @leaves_no_last_copy(move) }
+
   peer = @roster.peer(machine)
   id = try peer.view()
   if not peer.is_preparing() { return none }
@@ -556,6 +567,7 @@ fn Dispatcher.move_off(self, machine: MachineId, least_saving: Duration) -> Move
   var moves = List<Move>()
   for other in @roster.peers {
     invariant every move in moves { @allows(move) and move.saving() >= least_saving }
+    invariant every move in moves { move.view == id and move.from.machine == machine }
 
     if not other.is_idle() or @moved_off.has((id, other.id)) { continue }
     move = Move { view: id, from, to: other.offer(supplies, 0s) }
@@ -572,7 +584,7 @@ fn Dispatcher.move_off(self, machine: MachineId, least_saving: Duration) -> Move
 }
 
 fn Dispatcher.make_move(edit self, move: Move, edit out: Outbox) {
-  proved require @allows(move)
+  proved require @allows(move) and @leaves_no_last_copy(move)
   claim @moved_off.has((move.view, move.from.machine))
 
   // The view isn't dropped on the way, and the machine that it leaves is idle at once.

@@ -100,6 +100,16 @@ pub spec fn Roster.is_within_reach(self, asset: Asset) -> Bool {
   any peer in @peers { peer.is_present and peer.is_known_to_have(asset) }
 }
 
+// Whether another machine within reach has the whole file, and hasn't been sent to clear it.
+pub spec fn Roster.is_kept_elsewhere(self, asset: Asset, holder: MachineId) -> Bool {
+  any peer in @peers {
+    peer.id != holder
+      and peer.is_present
+      and peer.is_known_to_have(asset)
+      and if peer.spared is some(spared) { spared.has(asset) }
+  }
+}
+
 pub spec fn Roster.is_underway(self, view: ViewId) -> Bool {
   any peer in @peers {
     peer.is_present and peer.order.job is some(job) and job.view == view
@@ -171,6 +181,13 @@ pub fn Roster.free_in(self, id: MachineId, now: Duration) -> Estimate {
 
 // This machine's copies of wanted files that no other machine within reach will keep.
 pub fn Roster.last_copies(self, id: MachineId, is_wanted: fn(Asset) -> Bool) -> List<Asset> {
+  claim every asset: Asset {
+    peer = @peers[Int(id)]
+    if peer.is_present and peer.status.has_whole(asset) and is_wanted(asset) {
+      result.has(asset) == not @is_kept_elsewhere(asset, id)
+    }
+  }
+
   holder = @peer(id)
   holder.status.copies.keys().filter(asset => {
     is_wanted(asset)

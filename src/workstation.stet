@@ -118,6 +118,18 @@ pub fn Workstation.lose_power(edit self, edit out: Outbox) {
 // Clears the copies that it has gathered, except those of a view that it's rendering. The
 // dispatcher learns of it from the next status.
 pub fn Workstation.clean(edit self, edit out: Outbox) {
+  // It sends nothing, and keeps its view.
+  claim identical(out.envelopes, (old out).envelopes) and @task == (old self).task
+
+  // No byte of a copy is left, unless it's rendering with that file.
+  claim every asset, bytes in @disk.copies {
+    bytes == 0 or (@task is :rendering(job, _) and job.needs.has(asset))
+  }
+
+  // The size that it reports is exactly what its disk has lost.
+  claim out.events.get((old out).events.size) is some(:cleaned(_, freed))
+    and freed == (old self).disk.copied_bytes() - @disk.copied_bytes()
+
   in_use: [Asset] = if @task is :rendering(job, _) { job.needs } else { [] }
   cleared = @disk.clean(in_use)
   out.record(:cleaned(@id, cleared.values().sum()))
