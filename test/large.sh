@@ -33,6 +33,16 @@ grep -q '^Finished 2,000 of 2,000 views' report
 moves=$(grep -c ' moves from ' report)
 grep -q "^Made $moves moves, which left " report
 
+# And with every machine cleaned every ten minutes for ten hours, the latest cleaning listed first.
+awk 'BEGIN {
+  for (at = 600; at > 0; at -= 10) {
+    for (machine = 0; machine < 50; machine++) printf "clean m%d at=%dm\n", machine, at
+  }
+}' >> office
+"$PROGRAM" office > report
+grep -q '^Finished 2,000 of 2,000 views' report
+test "$(grep -c -e ' is cleaned, which frees ' -e ' misses its cleaning' report)" = 3000
+
 # The largest files on the fastest links. Each view clears the one before's file and copies its own,
 # so the bytes add up to more than 64 bits hold.
 awk 'BEGIN {
