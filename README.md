@@ -34,6 +34,7 @@ standard input.
     off ipê at=10m for=20m
     unplug cedro at=1h
     moves saving=2m
+    clean cedro at=8h
 
 | Line | What it gives | Optional |
 |-|-|-|
@@ -44,6 +45,7 @@ standard input.
 | `off` | A power cut. The machine keeps its disk, but loses the render that it was drawing | `for`: it never comes back |
 | `unplug` | A network cut. The machine carries on alone | `for`: it never comes back |
 | `moves` | The least `saving`, from `1s`, for which a view that's still copying moves. Without this line, none does | |
+| `clean` | A time `at` which the machine clears its copies. There can be any number of these, in any order | |
 
 Sizes are in B, kB, MB, GB or TB, and speeds in kbps, Mbps or Gbps, all in powers of 1,000 and with
 up to three decimal places. Percentages are whole numbers. Times run from `0s` to `365d`, as in `1h30m`,
@@ -53,17 +55,36 @@ and delays from `1ms`. The files may add up to 1000TB. [NOTES.md](NOTES.md) has 
 go by link speeds alone, and share a source's link evenly. With `delay=1s`, a copy that's put at 2m40s
 takes 8m. Waits and moves are chosen by these estimates.
 
+**When most messages are lost, views can clear each other's copies endlessly.** Sources then seem gone
+every few minutes, which frees a machine for another view. With `loss=75%`, two overdue views with long
+copies, and room for only one, may still be unfinished when `--until` stops the run.
+
 ## Moves
 
 With a `moves` line, a view that's still copying moves to an idle machine if its copy there should be
 shorter, by `saving` or more, than the rest of its copy where it is. Queued views choose their machines
-first. The report gives each move a line, and adds one to the totals:
+first. A view stays while its machine has the last copy within reach of one of its files, though an original
+there doesn't hold it back. The report gives each move a line, and adds one to the totals:
 
     0:05:01  roof moves from spare to ipe: its files are already there, while copying 1.13 GB more to spare would take 15m1s
     Made 1 move, which left 375 MB behind.
 
 Those are the bytes stored for views on machines that they moved off and didn't finish on. They also
 count among the bytes copied.
+
+## Cleanings
+
+A `clean` line gives a workstation its disk space back. At that time it clears the copies that it has
+gathered, whole or partial, even a file's last one. It keeps its originals, and the files of a view that
+it's rendering. A view that's still copying there starts its copy again. An unplugged machine is cleaned
+too, but one that's switched off misses that cleaning for good. The run doesn't wait for a cleaning.
+
+    8:00:00  (cedro is cleaned, which frees 1.5 GB)
+    8:00:00  (cedro is off, and misses its cleaning)
+
+The size counts the cleared bytes that had arrived, and `--verbose` names each file. The dispatcher
+learns of a cleaning from the machine's next status. Until then it may say that a view's files are
+already there, and the view then copies them.
 
 ## How it works
 
@@ -77,10 +98,13 @@ and copying, and src/simulation.stet runs the nodes on src/network.stet.
 
 The proofs start from the office once its file has been read, and stop before anything is printed.
 
-- From the moment that a view starts until it ends, its machine has the whole of every file version
-  that the office lists for that view. So none of them is cleared meanwhile, whichever messages are
-  lost, repeated or late. A workstation has a finished image only of a view that it was rendering.
+- From the moment that a view starts until it ends, its machine has the whole of every file version that
+  the office lists for that view. So none of them is cleared meanwhile, even by a cleaning, whichever
+  messages are lost, repeated or late. A workstation has a finished image only of a view that it was
+  rendering.
 - A workstation's originals are never cleared, and its disk never holds more than its size.
+- A cleaning leaves no byte of a copy, except those of the view that's rendering there. The count of bytes
+  that it reports is exactly what the disk lost. It sends no message, and the machine keeps its view.
 - A copy grows only by the piece that continues it, so it has no gaps and counts no byte twice. A
   workstation answers a request for a piece only if it has the whole file.
 - Whenever the dispatcher has been woken, no view is queued past its limit while an idle machine has
@@ -90,10 +114,12 @@ The proofs start from the office once its file has been read, and stop before an
 - Given the estimates for some machines, a view waits only for one that's expected within its limit,
   and where it's expected to start sooner. Otherwise it takes the idle one with the shortest copy,
   and its reason is true of those estimates.
-- The dispatcher never moves a view whose machine's newest status says that it's rendering it, and
-  never moves one to a machine that it has moved off. A view moves only in an office with a `moves`
-  line, only to an idle machine, and only if the two estimates differ by `saving` or more. The machine
-  that it leaves is idle at once. All of this goes by the dispatcher's own records.
+- The dispatcher never moves a view whose machine's newest status says that it's rendering it, and never
+  moves one to a machine that it has moved off. A view moves only in an office with a `moves` line, only
+  to an idle machine, and only if the two estimates differ by `saving` or more. The machine that it
+  leaves is idle at once. If that machine has a whole copy of one of the view's files, another within
+  reach has the file too, and hasn't been sent to clear it. All of this goes by the dispatcher's own
+  records.
 - The network counts each message that it carries once, with its bytes, and as lost only if no copy
   of it is to arrive.
 
@@ -101,26 +127,29 @@ The proofs start from the office once its file has been read, and stop before an
 
 - That the simulation wakes the dispatcher when it asks, that its orders reach the machines, and that
   its records follow the statuses and silences. That includes freeing a machine that comes back without
-  its view, and counting only on copies that are really there.
+  its view, and counting only on copies that are really there, or were cleaned since it last heard.
 - The estimates, and which machines a view weighs while it's within its limit.
 - The order in which views choose, and so that none copies onto a machine that a queued view is ready
   to use, unless it's longer overdue.
 - That only an overdue view is sent to clear the last known copy of a file that another view needs.
 - That a view does move when it should, where to and in what order, and that no move clears the last
   known copy of a file that another view needs. Also that each machine gets one order for a move.
+- That each cleaning happens at its time and in its order, or is missed by a machine that's off, and that a
+  view then copies what it needs again.
 - The reasons for waiting and for taking a view off a machine.
-- That every view finishes if its files and a machine with room are left, despite lost messages and outages,
-  and that the run doesn't end while one still could. When most messages are lost, this can fail: see
-  the open questions in NOTES.md.
+- That every view finishes if its files and a machine with room are left, despite lost messages, outages
+  and cleanings, and that the run doesn't end while one still could. When most messages are lost, this can
+  fail, as the warning above says.
 - Reading the office's file, the network's speeds, and the report's words, times and bytes.
 
 Beside examples, the tests run random offices past an auditor (src/audit.tests) that calls none of the
-nodes' code. It follows every message and disk, works out each estimate, reason and move again, and
-compares the printed table with its own account. The bytes "sent" are only held between bounds there.
-In the lossiest offices with moves, it mends the network after 12 hours. A script runs an office of 50
-machines and 2,000 views, with moves and without, which takes a few seconds each time, and one with the
-largest files and speeds. A run's time grows with the square of the files in a view: 20 views that each need
-1,000 files take 2 seconds, and with 4,000 files they take about 50.
+nodes' code. It follows every message and disk, works out each estimate, reason, move and cleaning
+again, and compares the printed table with its own account. The bytes "sent" are only held between
+bounds there. In the lossiest offices with moves or cleanings, it mends the network after 12 hours. A
+script runs an office of 50 machines and 2,000 views, plain, with moves and with cleanings too, which
+takes a few seconds each time, and one with the largest files and speeds. A run's time grows with the
+square of the files in a view: 20 views that each need 1,000 files take 2 seconds, and with 4,000 files
+they take about 50.
 
 ## What's checked at run time
 
