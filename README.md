@@ -98,37 +98,45 @@ and copying, and src/simulation.stet runs the nodes on src/network.stet.
 
 The proofs start from the office once its file has been read, and stop before anything is printed.
 
+On each workstation:
+
 - From the moment that a view starts until it ends, its machine has the whole of every file version that
   the office lists for that view. So none of them is cleared meanwhile, even by a cleaning, whichever
   messages are lost, repeated or late. A workstation has a finished image only of a view that it was
   rendering.
 - A workstation's originals are never cleared, and its disk never holds more than its size.
-- A cleaning leaves no byte of a copy, except those of the view that's rendering there. The count of bytes
-  that it reports is exactly what the disk lost. It sends no message, and the machine keeps its view.
-- A copy grows only by the piece that continues it, so it has no gaps and counts no byte twice. A
-  workstation answers a request for a piece only if it has the whole file.
-- Whenever the dispatcher has been woken, no view is queued past its limit while an idle machine has
-  room for its files and they're all within reach. Whatever it hears in between, it asks to be woken
-  by the limit of any such view. "Idle" and "within reach" go by the dispatcher's own records.
+- A cleaning leaves no byte of a copy, except those of the view that's rendering there. It sends no
+  message, and the machine keeps its view. It counts exactly the bytes that the disk lost, though the
+  report rounds that count, as in "1.23 GB".
+- A copy on a disk has no gaps or overlaps, since it grows only by the piece that continues it. A
+  workstation sends pieces only of a file that it has whole.
+
+The dispatcher's rules are proved of its own records: which machines are idle, within reach or rendering,
+which files they have, and which they're expected to keep. Those records can be out of date, and keeping
+them right is only tested.
+
+- Each time that the dispatcher is woken, it leaves no view queued past its limit if the view's files are
+  within reach and an idle machine has room for them. It always asks to be woken by such a view's limit.
 - Every view stays on the dispatcher's list until a machine reports that it has finished it.
-- Given the estimates for some machines, a view waits only for one that's expected within its limit,
-  and where it's expected to start sooner. Otherwise it takes the idle one with the shortest copy,
-  and its reason is true of those estimates.
-- The dispatcher never moves a view whose machine's newest status says that it's rendering it, and never
-  moves one to a machine that it has moved off. A view moves only in an office with a `moves` line, only
-  to an idle machine, and only if the two estimates differ by `saving` or more. The machine that it
-  leaves is idle at once. If that machine has a whole copy of one of the view's files, another within
-  reach has the file too, and hasn't been sent to clear it. All of this goes by the dispatcher's own
-  records.
-- The network counts each message that it carries once, with its bytes, and as lost only if no copy
-  of it is to arrive.
+- Given the estimates, a view chooses to wait rather than copy only if a busy machine should be free within
+  its limit, and it should start sooner there. Otherwise it chooses the idle machine with the shortest
+  copy, for a reason that's true of those estimates.
+- A view moves only in an office with a `moves` line, and only to an idle machine where its estimated copy
+  is shorter by `saving` or more. The machine that it leaves is idle at once.
+- A view never moves while its machine is heard to be rendering it, or to a machine that it has moved off.
+- A view never moves while its machine has the last copy of one of its files. A whole copy is the last
+  unless another machine within reach has that file and is expected to keep it.
+
+On the network, a message that arrives is counted once, with its bytes, and never as lost. One that doesn't
+arrive is counted as lost, though for pieces of files that's only tested.
 
 ## What's only tested
 
 - That the simulation wakes the dispatcher when it asks, that its orders reach the machines, and that
   its records follow the statuses and silences. That includes freeing a machine that comes back without
-  its view, and counting only on copies that are really there, or were cleaned since it last heard.
-- The estimates, and which machines a view weighs while it's within its limit.
+  its view, foreseeing which copies an order will clear, and counting only on copies that are really
+  there, or were cleaned since it last heard.
+- The estimates, which machines a view weighs, and that the dispatcher follows the choice between them.
 - The order in which views choose, and so that none copies onto a machine that a queued view is ready
   to use, unless it's longer overdue.
 - That only an overdue view is sent to clear the last known copy of a file that another view needs.
@@ -138,8 +146,8 @@ The proofs start from the office once its file has been read, and stop before an
   view then copies what it needs again.
 - The reasons for waiting and for taking a view off a machine.
 - That every view finishes if its files and a machine with room are left, despite lost messages, outages
-  and cleanings, and that the run doesn't end while one still could. When most messages are lost, this can
-  fail, as the warning above says.
+  and cleanings, and that the run doesn't end while one still could. Heavy loss can defeat this, as the
+  warning above says, and with copies that take hours, `loss=45%` is enough.
 - Reading the office's file, the network's speeds, and the report's words, times and bytes.
 
 Beside examples, the tests run random offices past an auditor (src/audit.tests) that calls none of the
