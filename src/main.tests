@@ -941,3 +941,47 @@ test "a cleaning clears even a file's last copy" with scenarios {
     expect run_command("-", input: input) == CommandResult { exit_code: 1, stdout: expected }
   })
 }
+
+test "a view doesn't count on a source that has just been sent to clear its file" with scenarios {
+  input = """
+    file a@1 size=10GB
+    file b@1 size=10GB
+    machine old disk=10GB link=10Mbps has=a@1
+    machine store disk=10GB link=1Gbps has=b@1
+    machine ipe disk=15GB link=1Gbps
+    machine cedro disk=15GB link=1Gbps
+    view long-a needs=a@1 takes=3h5m limit=0s
+    view long-b needs=b@1 takes=4h limit=0s
+    view early needs=a@1 takes=10m limit=0s
+    view roof needs=b@1 takes=10m limit=0s at=3h
+    view hall needs=a@1 takes=10m limit=1h at=3h
+    """
+
+  expected = """
+    0:00:00  long-a goes to old: its files are already there
+    0:00:00  long-b goes to store: its files are already there
+    0:00:00  early goes to ipe: its waiting limit has passed, so it accepts copying 10 GB (2h13m20s)
+    2:23:36  early is done: ipe finished it at 2:23:36
+    3:00:00  roof goes to ipe: its waiting limit has passed, so it accepts copying 10 GB (1m20s)
+    3:00:00  hall waits for old: it should start there in 5m1s, while copying 10 GB to cedro would take 2h13m20s
+    3:05:00  long-a is done: old finished it at 3:05:00
+    3:05:00  hall goes to old: its files are already there
+    3:11:20  roof is done: ipe finished it at 3:11:20
+    3:15:00  hall is done: old finished it at 3:15:00
+    4:00:00  long-b is done: store finished it at 4:00:00
+
+    View    Machine  Started  Finished    Bytes copied
+    long-a  old      0:00:00   3:05:00               0
+    long-b  store    0:00:00   4:00:00               0
+    early   ipe      2:13:36   2:23:36  10,000,000,000
+    roof    ipe      3:01:20   3:11:20  10,000,000,000
+    hall    old      3:05:00   3:15:00               0
+
+    Finished 5 of 5 views by 4:00:00.
+    Copied 20,000,000,000 bytes (20 GB), and sent 20 GB to do so.
+    The network lost 0 of 44,983 messages.
+
+    """
+
+  expect_report(input, expected)
+}
