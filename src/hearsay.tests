@@ -173,6 +173,12 @@ pub fn Hearsay.is_reachable(self, asset: Asset) -> Bool {
   @plan.machine_ids().any(id => @has(id, asset))
 }
 
+// The machines that are sure to keep this file or, failing those, any that may still have it.
+pub fn Hearsay.sources(self, asset: Asset) -> List<MachineId> {
+  sure = @plan.machine_ids().filter(id => @keeps(id, asset))
+  if sure.is_empty() { @plan.machine_ids().filter(id => @has(id, asset)) } else { sure }
+}
+
 // The machine that this one is copying from, if any.
 pub fn Hearsay.source(self, id: MachineId) -> MachineId? {
   heard = @machines[Int(id)]

@@ -50,7 +50,7 @@ pub fn Reasons.observe(edit self, heard: Hearsay, now: Duration, event: Event) {
     :arranged(id, transfer) => {
       view = heard.machines[Int(id)].job else panic("a machine copies only for a view")
       expect heard.needs(view).has(transfer.asset) and not heard.has(id, transfer.asset)
-      expect heard.has(transfer.source, transfer.asset)
+      expect heard.sources(transfer.asset).has(transfer.source)
     }
     else => {}
   }
@@ -255,7 +255,7 @@ fn estimate(
   ids = heard.plan.machine_ids()
   var bytes = 0, milliseconds = 0
   for asset in files.filter(asset => not heard.keeps(id, asset)) {
-    shares = ids.filter(source => heard.has(source, asset)).map(source => {
+    shares = heard.sources(asset).map(source => {
       others = ids.count(other => other != except and heard.source(other) == source)
       heard.plan.machines[Int(source)].link.ceil_div(others + 1)
     })

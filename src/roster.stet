@@ -31,6 +31,11 @@ pub spec fn Peer.is_known_to_have(self, asset: Asset) -> Bool {
   @machine.originals.has(asset) or @status.has_whole(asset)
 }
 
+// Whether it's within reach, has the whole file, and hasn't been sent to clear it.
+pub spec fn Peer.is_sure_of(self, asset: Asset) -> Bool {
+  @is_present and @is_known_to_have(asset) and if @spared is some(spared) { spared.has(asset) }
+}
+
 // How many bytes of this file it doesn't have yet.
 pub fn Peer.lacks(self, asset: Asset) -> Size {
   if @machine.originals.has(asset) { 0 } else { asset.size - (@status.copies.get(asset) else 0) }
@@ -100,14 +105,8 @@ pub spec fn Roster.is_within_reach(self, asset: Asset) -> Bool {
   any peer in @peers { peer.is_present and peer.is_known_to_have(asset) }
 }
 
-// Whether another machine within reach has the whole file, and hasn't been sent to clear it.
 pub spec fn Roster.is_kept_elsewhere(self, asset: Asset, holder: MachineId) -> Bool {
-  any peer in @peers {
-    peer.id != holder
-      and peer.is_present
-      and peer.is_known_to_have(asset)
-      and if peer.spared is some(spared) { spared.has(asset) }
-  }
+  any peer in @peers { peer.id != holder and peer.is_sure_of(asset) }
 }
 
 pub spec fn Roster.is_underway(self, view: ViewId) -> Bool {
@@ -139,6 +138,13 @@ pub fn Roster.first_unreachable(self, needs: [Asset]) -> Asset? {
 // The best source for each of these files, which all have to be within reach. If `receiver` is
 // copying something already, that doesn't count as competition.
 pub fn Roster.supplies(self, needs: [Asset], receiver: MachineId? = none) -> List<Supply> {
+  // Every estimate and transfer gets its source here. None rests on a copy that may be gone while
+  // a sure one is within reach.
+  claim every supply in result {
+    (any peer in @peers { peer.id == supply.source and peer.is_sure_of(supply.asset) })
+      or every peer in @peers { not peer.is_sure_of(supply.asset) }
+  }
+
   var uploads = List.filled(@peers.size, 0)
   for peer in @peers {
     if peer.is_present and peer.id != receiver and peer.order.transfer is some(transfer) {
