@@ -55,6 +55,8 @@ Moves and cleanings break none of these rules, whichever messages are lost, repe
   even at the same instant.
 - A copy doesn't make a view ready or shorten its estimate unless it's sure to survive every order
   that its machine hasn't confirmed.
+- In estimates and in transfers, a source that may have cleared a file counts only if no machine within
+  reach is sure to keep it. A copy that's already under way changes source at the next look over the queue.
 - A reason gives what the dispatcher had heard and ordered by then, so the bytes that are really
   copied can differ from it. But "its files are already there" is true of the disk, unless
   the machine has been cleaned since the status that the dispatcher last heard.

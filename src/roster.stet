@@ -138,6 +138,8 @@ pub fn Roster.first_unreachable(self, needs: [Asset]) -> Asset? {
 // The best source for each of these files, which all have to be within reach. If `receiver` is
 // copying something already, that doesn't count as competition.
 pub fn Roster.supplies(self, needs: [Asset], receiver: MachineId? = none) -> List<Supply> {
+  claim result.map(supply => supply.asset) == needs
+
   // Every estimate and transfer gets its source here. None rests on a copy that may be gone while
   // a sure one is within reach.
   claim every supply in result {
@@ -153,10 +155,18 @@ pub fn Roster.supplies(self, needs: [Asset], receiver: MachineId? = none) -> Lis
   }
 
   needs.map(asset => {
+    is_kept = @peers.any(peer => peer.will_keep(asset))
     var best: Supply? = none
     for peer in @peers {
+      invariant if is_kept and best is some(supply) {
+        any source in @peers { source.id == supply.source and source.is_sure_of(asset) }
+      }
+
+      invariant if best is some(supply) { supply.asset == asset }
+
       speed = peer.machine.link.ceil_div(uploads[Int(peer.id)] + 1)
-      if speed > (best?.speed else 0) and peer.can_serve(asset) {
+      if speed <= (best?.speed else 0) { continue }
+      if peer.will_keep(asset) or (not is_kept and peer.can_serve(asset)) {
         best = Supply { asset, source: peer.id, speed }
       }
     }
