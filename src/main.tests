@@ -985,3 +985,77 @@ test "a view doesn't count on a source that has just been sent to clear its file
 
   expect_report(input, expected)
 }
+
+test "a view isn't told that its files are on a machine that has just been cleaned" with scenarios {
+  input = """
+    file a@1 size=1500MB
+    machine ipe disk=10GB link=1Gbps has=a@1
+    machine cedro disk=10GB link=10Mbps
+    machine jatoba disk=10GB link=1Gbps
+    view long needs=a@1 takes=2h limit=0s
+    off jatoba at=0s for=25m
+    view one needs=a@1 takes=5m limit=0s at=1m
+    clean cedro at=30m
+    view two needs=a@1 takes=5m limit=0s at=30m
+    """
+
+  expected = """
+    0:00:00  (jatoba is switched off)
+    0:00:00  long goes to ipe: its files are already there
+    0:00:20  jatoba has gone silent
+    0:01:00  one goes to cedro: its waiting limit has passed, so it accepts copying 1.5 GB (20m)
+    0:25:00  (jatoba is switched on)
+    0:25:00  jatoba is heard from again
+    0:26:02  one is done: cedro finished it at 0:26:02
+    0:30:00  (cedro is cleaned, which frees 1.5 GB)
+    0:30:00  two goes to jatoba: its waiting limit has passed, so it accepts copying 1.5 GB (12s)
+    0:35:12  two is done: jatoba finished it at 0:35:12
+    2:00:00  long is done: ipe finished it at 2:00:00
+
+    View  Machine  Started  Finished   Bytes copied
+    long  ipe      0:00:00   2:00:00              0
+    one   cedro    0:21:02   0:26:02  1,500,000,000
+    two   jatoba   0:30:12   0:35:12  1,500,000,000
+
+    Finished 3 of 3 views by 2:00:00.
+    Copied 3,000,000,000 bytes (3 GB), and sent 3 GB to do so.
+    The network lost 0 of 12,491 messages.
+
+    """
+
+  expect_report(input, expected)
+}
+
+test "a copy that outlasts a cleaning counts again once its machine is heard from" with scenarios {
+  input = """
+    file a@1 size=1GB
+    machine ipe disk=10GB link=100Mbps has=a@1
+    machine cedro disk=10GB link=100Mbps
+    view long needs=a@1 takes=2h limit=0s
+    view one needs=a@1 takes=10m limit=0s
+    clean cedro at=5m
+    view two needs=a@1 takes=5m limit=0s at=20m
+    """
+
+  expected = """
+    0:00:00  long goes to ipe: its files are already there
+    0:00:00  one goes to cedro: its waiting limit has passed, so it accepts copying 1 GB (1m20s)
+    0:05:00  (cedro is cleaned, which frees 0 B)
+    0:11:20  one is done: cedro finished it at 0:11:20
+    0:20:00  two goes to cedro: its files are already there
+    0:25:00  two is done: cedro finished it at 0:25:00
+    2:00:00  long is done: ipe finished it at 2:00:00
+
+    View  Machine  Started  Finished   Bytes copied
+    long  ipe      0:00:00   2:00:00              0
+    one   cedro    0:01:20   0:11:20  1,000,000,000
+    two   cedro    0:20:00   0:25:00              0
+
+    Finished 3 of 3 views by 2:00:00.
+    Copied 1,000,000,000 bytes (1 GB), and sent 1 GB to do so.
+    The network lost 0 of 7,374 messages.
+
+    """
+
+  expect_report(input, expected)
+}

@@ -534,6 +534,25 @@ test "a view may move once it's heard that a cleaning has cleared its partial co
   expect result.moves() == [(1, 1, 0)] and result.finishes == ["a home 60", "b home 132"]
 }
 
+// `spare` finishes `b` at 62s, and is cleaned while the status that says so is on its way.
+test "a view doesn't move for files that a cleaning has just cleared" {
+  result = run_office([
+    "file tower@1 size=10MB",
+    "machine home disk=9GB link=80Mbps has=tower@1",
+    "machine spare disk=9GB link=80Mbps",
+    "machine slow disk=9GB link=80kbps",
+    "view a needs=tower@1 takes=1h limit=0s",
+    "view b needs=tower@1 takes=46s limit=0s",
+    "view c needs=tower@1 takes=1m limit=0s at=30s",
+    "network delay=5s",
+    "moves saving=1m",
+    "clean spare at=64s",
+  ])
+
+  expect result.cleanings() == [:cleaned(spare, 10_000_000)] and result.moves() == [(2, 2, 1)]
+  expect result.events.any(event => event is :moved(move) and move.to.bytes == 10_000_000)
+}
+
 // Takes a step, having read from the agenda which message it delivers.
 fn World.watch_step(edit self) -> audit.Step? {
   next = @agenda.peek()?.happening
