@@ -11,8 +11,7 @@ import ./reasons { Reasons }
 
 // `held` is how many bytes of each file are on the disk, and `job` is the view in the newest order
 // that has reached it. `guarded` has the files that it was known to have when it was given its
-// view, and so mustn't clear the last copy of. `cleaned` has each file that a cleaning has cleared,
-// and the number of the last status that was sent before then.
+// view, and so mustn't clear the last copy of. `cleaned` has each file that a cleaning has cleared.
 type Seen {
   held: Map<Asset, Int>,
   running: (ViewId, Duration)? = none,
@@ -22,7 +21,7 @@ type Seen {
   is_off: Bool = false,
   guarded: Set<Asset> = Set(),
   status_number: Int = 0,
-  cleaned: Map<Asset, Int> = Map(),
+  cleaned: Set<Asset> = Set(),
   stored_at: Map<(MachineId, Piece), Duration> = Map(),
 }
 
@@ -68,7 +67,11 @@ pub fn Auditor.check_step(edit self, step: Step) {
     @ledger.observe(step.now, event)
   }
 
-  @reasons.end_round(@heard, step.now, is_review_due)
+  if is_review_due {
+    @reasons.end_round(@heard, step.now)
+    @heard.note_review()
+  }
+
   for envelope in step.sent {
     @check_sending(envelope, step.delivered)
     @ledger.note_sending(envelope)
@@ -102,6 +105,7 @@ fn Auditor.check_cleaning(edit self, step: Step) {
 
   Cleaning { machine: id, at } = @cleanings.pop() else panic("no cleaning is left")
   expect at == step.now and step.sent == []
+  @heard.note_cleaning(id, @machines[Int(id)].status_number)
   if @plan.outages.any(outage => {
     outage.machine == id and outage.kind is :switched_off and is_during(outage, at)
   }) {
@@ -116,17 +120,14 @@ fn Auditor.check_cleaning(edit self, step: Step) {
   expect step.recorded[0] == :cleaned(id, doomed.values().sum())
   expect doomed.all((asset, _) => step.recorded.count(event => event == :cleared(id, asset)) == 1)
   expect step.recorded[1..].all(event => event is :cleared(machine, _) and machine == id)
-  for asset, _ in doomed { seen.cleaned[asset] = seen.status_number }
+  seen.cleaned.extend(doomed.keys())
+
+  // These may be last copies, or ones that the views already placed were relying on.
+  for edit other in @machines { other.guarded.retain(asset => not doomed.has(asset)) }
 }
 
 fn is_during(outage: Outage, now: Duration) -> Bool {
   outage.from <= now and not (outage.until is some(until) and until <= now)
-}
-
-// Whether a cleaning has cleared this file since the newest status that the dispatcher has.
-fn Auditor.is_cleaned_unheard(self, id: MachineId, asset: Asset) -> Bool {
-  @machines[Int(id)].cleaned.get(asset) is some(number)
-    and @heard.machines[Int(id)].status.number <= number
 }
 
 // Whether this step shows that the dispatcher has looked over its queue, or should have.
@@ -136,7 +137,10 @@ fn Auditor.is_review_due(self, step: Step) -> Bool {
     return true
   }
 
-  step.recorded.any(event => event is :went_silent(_) | :moved(_))
+  step.recorded.any(event => {
+    event is :went_silent(_) | :moved(_) | :placed(_, _, _)
+      or event is :waits(_, _, _) | :blocked(_, _) | :held_back(_, _)
+  })
 }
 
 fn Auditor.note_delivery(edit self, now: Duration, envelope: Envelope) {
@@ -226,19 +230,18 @@ fn Auditor.is_last_wanted_copy(self, machine: MachineId, asset: Asset) -> Bool {
   holders == [machine] and @heard.is_wanted(asset)
 }
 
-// This leaves out a copy that an earlier order may still clear, if that order was excused, and one
-// that the dispatcher can't know to be the last.
+// This leaves out a copy that an earlier order may still clear, if that order was excused.
 fn Auditor.guard_copies(edit self, id: MachineId) {
   guarded = @heard.machines[Int(id)].status.copies.keys().filter(asset => {
-    if @plan.machine_ids().any(other => @is_cleaned_unheard(other, asset)) { return false }
-    @heard.keeps(id, asset) or (@heard.has(id, asset) and @machines[Int(id)].guarded.has(asset))
+    is_doomed = @heard.machines[Int(id)].clearing.has(asset)
+    @heard.has(id, asset) and (not is_doomed or @machines[Int(id)].guarded.has(asset))
   })
 
   @machines[Int(id)].guarded = Set.of(guarded)
 }
 
-// An overdue view or a cleaning may clear any copy, and a machine that falls silent takes its own
-// out of reach. Each can remove a copy that the views already placed were relying on.
+// An overdue view may clear any copy, and a machine that falls silent takes its own out of reach.
+// Either can remove a copy that the views already placed were relying on.
 fn Auditor.excuse_stranding(edit self) {
   for edit seen in @machines { seen.guarded.clear() }
 }
@@ -297,7 +300,7 @@ fn Auditor.observe(edit self, now: Duration, event: Event) {
       expect @drawn.has((view, render.machine, render.started, render.finished))
       expect not @heard.finished.has(view)
     }
-    :went_silent(_) | :cleaned(_, _) => @excuse_stranding()
+    :went_silent(_) => @excuse_stranding()
     :outage_began(outage) => if outage.kind is :switched_off {
       @machines[Int(outage.machine)].is_off = true
     }
@@ -305,21 +308,19 @@ fn Auditor.observe(edit self, now: Duration, event: Event) {
       @machines[Int(outage.machine)].is_off = false
     }
     :waits(_, _, _) | :blocked(_, _) | :held_back(_, _) | :arranged(_, _) => {}
-    :withdrawn(_, _, _) | :came_back(_) | :missed_cleaning(_) => {}
+    :withdrawn(_, _, _) | :came_back(_) | :cleaned(_, _) | :missed_cleaning(_) => {}
   }
 }
 
-// This is held to the real disk, as far as the dispatcher can have heard of its cleanings.
+// This is held to the real disk.
 fn Auditor.check_files_are_there(self, view: ViewId, id: MachineId) {
-  expect @heard.needs(view).all(asset => @has(id, asset) or @is_cleaned_unheard(id, asset))
+  expect @heard.needs(view).all(asset => @has(id, asset))
 }
 
 // Each wanted copy that the dispatcher counts on is really there, whichever orders have arrived.
 pub fn Auditor.check_beliefs(self, id: MachineId, is_counted_on: fn(Asset) -> Bool) {
   for asset, _ in @heard.machines[Int(id)].status.copies {
-    if is_counted_on(asset) and not @has(id, asset) {
-      expect not @heard.is_wanted(asset) or @is_cleaned_unheard(id, asset)
-    }
+    if is_counted_on(asset) and not @has(id, asset) { expect not @heard.is_wanted(asset) }
   }
 }
 

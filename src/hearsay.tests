@@ -1,5 +1,6 @@
 // The auditor's own record of all that the dispatcher can know: the statuses that the network has
-// delivered to it, and the decisions that it has announced. It calls none of the dispatcher's code.
+// delivered to it, the times of cleanings, and the decisions that it has announced. It calls none
+// of the dispatcher's code.
 import ./events { Event }
 import ./office { Asset, MachineId, Office, ViewId }
 import ./protocol { Order, Status, Transfer }
@@ -8,7 +9,9 @@ import ./protocol { Order, Status, Transfer }
 // `transfer` is what it was last told to copy for that view. `is_taken_off` says that the report
 // has taken that view off it for silence, and that it hasn't said since that it's working on it.
 // Its disk `is_in_doubt` from when it's given a view until it confirms its newest order, and
-// `clearing` has the files that it may clear meanwhile.
+// `clearing` has the files that it may clear meanwhile. `cleaned_after` is the number of the last
+// status that it sent before its latest cleaning. It `was_doubted` if the dispatcher has looked
+// over its queue since then, without counting on its copies.
 pub data Heard {
   status: Status = Status { number: 0, order_number: 0, work: :idle, copies: Map() },
   heard_at: Duration = 0s,
@@ -19,7 +22,11 @@ pub data Heard {
   order_number: Int = 0,
   is_in_doubt: Bool = false,
   clearing: Set<Asset> = Set(),
+  cleaned_after: Int = -1,
+  was_doubted: Bool = false,
 }
+
+fn Heard.may_be_cleaned(self) -> Bool { @status.number <= @cleaned_after }
 
 // `departures` has each move's view, and the machine that it left.
 pub data Hearsay {
@@ -38,6 +45,7 @@ pub fn Hearsay.is_news(self, from: MachineId, status: Status) -> Bool {
   heard = @machines[Int(from)]
   status.number > heard.status.number
     and (heard.is_silent
+      or (heard.was_doubted and status.number > heard.cleaned_after)
       or status.order_number != heard.status.order_number
       or status.work != heard.status.work
       or status.copies.any((asset, bytes) => bytes == asset.size and not @has(from, asset))
@@ -49,6 +57,7 @@ pub fn Hearsay.hear(edit self, now: Duration, from: MachineId, status: Status) {
   if status.number <= heard.status.number { return }
   heard.status = status
   heard.heard_at = now
+  if not heard.may_be_cleaned() { heard.was_doubted = false }
   if status.work is :copying(view) | :rendering(view, _) and view == heard.job {
     heard.is_taken_off = false
   }
@@ -63,6 +72,17 @@ pub fn Hearsay.note_order(edit self, to: MachineId, order: Order) {
   edit heard = @machines[Int(to)]
   expect order.number >= heard.order_number and order.job?.view == heard.job
   heard.order_number = order.number
+}
+
+// The dispatcher can't tell whether the machine missed this cleaning, or what it was rendering.
+pub fn Hearsay.note_cleaning(edit self, id: MachineId, last_status_sent: Int) {
+  @machines[Int(id)].cleaned_after = last_status_sent
+}
+
+pub fn Hearsay.note_review(edit self) {
+  for edit heard in @machines {
+    heard.was_doubted = heard.may_be_cleaned() and not heard.status.copies.is_empty()
+  }
 }
 
 // When the machine is to be taken for gone, unless it's heard from first.
@@ -137,9 +157,15 @@ pub fn Hearsay.has(self, id: MachineId, asset: Asset) -> Bool {
       or heard.status.copies.get(asset) == asset.size)
 }
 
-// Whether it has all of this file, and hasn't been sent to clear it.
+// Whether an order or a cleaning may have cleared this file since the machine's newest status.
+pub fn Hearsay.may_lose(self, id: MachineId, asset: Asset) -> Bool {
+  heard = @machines[Int(id)]
+  heard.clearing.has(asset)
+    or (heard.may_be_cleaned() and not @plan.machines[Int(id)].originals.has(asset))
+}
+
 pub fn Hearsay.keeps(self, id: MachineId, asset: Asset) -> Bool {
-  @has(id, asset) and not @machines[Int(id)].clearing.has(asset)
+  @has(id, asset) and not @may_lose(id, asset)
 }
 
 pub fn Hearsay.is_wanted(self, asset: Asset) -> Bool {

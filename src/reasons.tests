@@ -56,9 +56,8 @@ pub fn Reasons.observe(edit self, heard: Hearsay, now: Duration, event: Event) {
   }
 }
 
-// Ends the round of choosing, if there was one. It leaves no move to be made.
-pub fn Reasons.end_round(edit self, heard: Hearsay, now: Duration, is_due: Bool) {
-  if @passed.is_empty() and not is_due { return }
+// Ends the round of choosing. It leaves no move to be made.
+pub fn Reasons.end_round(edit self, heard: Hearsay, now: Duration) {
   @close_round(heard, now)
   expect next_move(heard) is none
 }
@@ -261,8 +260,8 @@ fn estimate(
     })
 
     speed = min(shares.max() else panic("no source"), heard.plan.machines[Int(id)].link)
-    machine = heard.machines[Int(id)]
-    kept = if machine.clearing.has(asset) { 0 } else { machine.status.copies.get(asset) else 0 }
+    received = heard.machines[Int(id)].status.copies.get(asset) else 0
+    kept = if heard.may_lose(id, asset) { 0 } else { received }
     lacking = asset.size - kept
     bytes += lacking
     milliseconds += (lacking * 1000).ceil_div(speed)
