@@ -27,6 +27,7 @@
 8. A view that the dispatcher has heard to be rendering on its machine never moves.
 9. A view never moves to a machine that it has moved off.
 10. The size in a cleaning's line is exactly what it cleared.
+11. "Its files are already there" is always true of the disk, for a move too.
 
 Moves and cleanings break none of these rules, whichever messages are lost, repeated or late.
 
@@ -58,8 +59,7 @@ Moves and cleanings break none of these rules, whichever messages are lost, repe
 - In estimates and in transfers, a source that may have cleared a file counts only if no machine within
   reach is sure to keep it. A copy that's already under way changes source at the next look over the queue.
 - A reason gives what the dispatcher had heard and ordered by then, so the bytes that are really
-  copied can differ from it. But "its files are already there" is true of the disk, unless
-  the machine has been cleaned since the status that the dispatcher last heard.
+  copied can differ from it.
 - Cleanings aside, a view's own machine keeps its files from the time that copying begins, but its
   sources are bound only by that rule on last copies. So an overdue view can clear the last copy of a
   file whose original is gone, and strand another view.
@@ -116,8 +116,11 @@ Moves and cleanings break none of these rules, whichever messages are lost, repe
   else. So a render that ends at that instant still keeps its files. Two lines alike are two cleanings.
 - A view that's still copying stays on the machine, and copies its files again from the start. A finished
   image is kept, though its files aren't.
-- A cleaning sends no message, and the dispatcher doesn't know of it in advance. It learns from the
-  machine's next status, where a copy that has gone or shrunk tells of more than a copy's progress.
+- A cleaning sends no message, but the dispatcher knows its time. From then until it hears a status that
+  was sent afterwards, it counts on none of that machine's copies, even if the machine was rendering or off.
+  They're still within reach meanwhile, so rule 3 applies. It doesn't plan for a cleaning that's still to come.
+- A status tells of more than a copy's progress if a copy has gone or shrunk, or if it's the first since a
+  cleaning and the dispatcher has looked over its queue while it doubted that machine's copies.
 - The run doesn't wait for a cleaning, and one that's due after the end prints nothing.
 - The size counts the cleared bytes that had arrived. As when a view needs the room, a file that only had
   space set aside gets a "clears" line too.

@@ -83,8 +83,8 @@ too, but one that's switched off misses that cleaning for good. The run doesn't 
     8:00:00  (cedro is off, and misses its cleaning)
 
 The size counts the cleared bytes that had arrived, and `--verbose` names each file. The dispatcher
-learns of a cleaning from the machine's next status. Until then it may say that a view's files are
-already there, and the view then copies them.
+knows the times of cleanings. From each one, it counts on none of that machine's copies until it hears a
+status that was sent afterwards.
 
 ## How it works
 
@@ -135,7 +135,7 @@ arrive is counted as lost, though for pieces of files that's only tested.
 - That the simulation wakes the dispatcher when it asks, that its orders reach the machines, and that
   its records follow the statuses and silences. That includes freeing a machine that comes back without
   its view, foreseeing which copies an order will clear, and counting only on copies that are really
-  there, or were cleaned since it last heard.
+  there, whatever has been cleaned. So "its files are already there" is tested against the real disks.
 - The estimates, which machines a view weighs, and that the dispatcher follows the choice between them.
 - The order in which views choose, and so that none copies onto a machine that a queued view is ready
   to use, unless it's longer overdue.

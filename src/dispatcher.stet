@@ -192,7 +192,8 @@ pub fn Dispatcher.receive(
   order_number = peer.order.number
   if status.order_number == order_number { peer.spared = none }
 
-  if is_news {
+  // If the last review doubted its copies for a cleaning, even that it still has them is news.
+  if is_news or (peer.may_be_cleaned and not peer.is_cleaned_unheard(now)) {
     if status.work is :finished(view, started) { @finish(view, from, started, edit out) }
     if status.work is :idle and status.order_number == order_number {
       @withdraw(from, :restart, edit out)
@@ -255,6 +256,7 @@ fn Dispatcher.review(edit self, now: Duration, edit out: Outbox) {
   claim if (old out).is_faithful(@plan.views) { out.is_faithful(@plan.views) }
 
   @admit(now)
+  @roster.note_cleanings(now)
   @withdraw_stalled_views(edit out)
   @withdraw_second_attempts(now, edit out)
   for id in @plan.machine_ids() { @arrange_transfer(id, edit out) }

@@ -32,7 +32,7 @@ fn Dispatcher.hear(
   work: Work,
 ) -> Outbox {
   var out = Outbox {}
-  status = Status { number: now.ms(), order_number, work, copies: Map() }
+  status = Status { number: now.ms(), sent_at: now, order_number, work, copies: Map() }
   @receive(now, from, status, edit out)
   out
 }
@@ -115,7 +115,7 @@ test "a copy that a machine was sent to clear doesn't make a view ready" {
   dispatcher.receive(
     0s,
     spare,
-    Status { number: 1, order_number: 0, work: :idle, copies },
+    Status { number: 1, sent_at: 0s, order_number: 0, work: :idle, copies },
     edit out,
   )
   _ = dispatcher.woken(1s)
@@ -203,7 +203,7 @@ test "a view doesn't move back to a machine that it has moved off" {
 
   var out = Outbox {}
   copies = Map.of(dispatcher.plan.views[1].needs, tower => (tower, Size(tower.size)))
-  status = Status { number: 1, order_number: 2, work: :idle, copies }
+  status = Status { number: 1, sent_at: 2s, order_number: 2, work: :idle, copies }
   dispatcher.receive(2s, spare, status, edit out)
   expect dispatcher.jobs() == [0, none, 1]
 }

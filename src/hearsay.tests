@@ -13,7 +13,7 @@ import ./protocol { Order, Status, Transfer }
 // status that it sent before its latest cleaning. It `was_doubted` if the dispatcher has looked
 // over its queue since then, without counting on its copies.
 pub data Heard {
-  status: Status = Status { number: 0, order_number: 0, work: :idle, copies: Map() },
+  status: Status = Status { number: 0, sent_at: 0s, order_number: 0, work: :idle, copies: Map() },
   heard_at: Duration = 0s,
   is_silent: Bool = false,
   job: ViewId? = none,

@@ -42,7 +42,13 @@ pub fn Work.view(self) -> ViewId? {
 }
 
 // `copies` says how many bytes the workstation has of each file that isn't one of its originals.
-pub data Status { number: Int, order_number: Int, work: Work, copies: Map<Asset, Size> }
+pub data Status {
+  number: Int,
+  sent_at: Duration,
+  order_number: Int,
+  work: Work,
+  copies: Map<Asset, Size>,
+}
 
 pub spec fn Status.has_whole(self, asset: Asset) -> Bool { @copies.get(asset) == asset.size }
 

@@ -8,14 +8,18 @@ import ./units { BytesPerSecond }
 // `status` is the newest one that has arrived, and `order` is what the machine should be doing.
 // While it has views that it hasn't confirmed, `spared` has the files that are sure to survive them
 // all. The rest count as lost until a status shows the newest order, and so what it really kept.
+// `cleanings` has the times of its cleanings, in order. While it `may_be_cleaned`, all of its
+// copies count as lost.
 pub data Peer {
   id: MachineId,
   machine: Machine,
   is_present: Bool = true,
   heard_at: Duration = 0s,
-  status: Status = Status { number: 0, order_number: 0, work: :idle, copies: Map() },
+  status: Status = Status { number: 0, sent_at: 0s, order_number: 0, work: :idle, copies: Map() },
   order: Order = Order {},
   spared: Set<Asset>? = none,
+  cleanings: List<Duration> = [],
+  may_be_cleaned: Bool = false,
 }
 
 pub fn Peer.view(self) -> ViewId? { @order.job?.view }
@@ -31,9 +35,24 @@ pub spec fn Peer.is_known_to_have(self, asset: Asset) -> Bool {
   @machine.originals.has(asset) or @status.has_whole(asset)
 }
 
-// Whether it's within reach, has the whole file, and hasn't been sent to clear it.
-pub spec fn Peer.is_sure_of(self, asset: Asset) -> Bool {
-  @is_present and @is_known_to_have(asset) and if @spared is some(spared) { spared.has(asset) }
+// Whether it was heard to have the whole file, and no order or cleaning can have cleared it since.
+spec fn Peer.still_has(self, asset: Asset) -> Bool {
+  (@machine.originals.has(asset) or (@status.has_whole(asset) and not @may_be_cleaned))
+    and if @spared is some(spared) { spared.has(asset) }
+}
+
+pub spec fn Peer.is_sure_of(self, asset: Asset) -> Bool { @is_present and @still_has(asset) }
+
+// The first cleaning that its newest status doesn't show. A status that's sent at the instant of a
+// cleaning comes after it.
+fn Peer.next_cleaning(self) -> Duration? {
+  @cleanings.get(@cleanings.partition_point(at => at <= @status.sent_at))
+}
+
+// Whether a cleaning may have cleared copies that its newest status shows. Even a render's files
+// aren't safe, since the machine may have lost that render meanwhile.
+pub fn Peer.is_cleaned_unheard(self, now: Duration) -> Bool {
+  not @status.copies.is_empty() and @next_cleaning() is some(at) and at <= now
 }
 
 // How many bytes of this file it doesn't have yet.
@@ -43,7 +62,10 @@ pub fn Peer.lacks(self, asset: Asset) -> Size {
 
 pub fn Peer.can_serve(self, asset: Asset) -> Bool { @is_present and @lacks(asset) == 0 }
 
-fn Peer.may_clear(self, asset: Asset) -> Bool { @spared is some(spared) and not spared.has(asset) }
+fn Peer.may_clear(self, asset: Asset) -> Bool {
+  (@spared is some(spared) and not spared.has(asset))
+    or (@may_be_cleaned and not @machine.originals.has(asset))
+}
 
 fn Peer.will_lack(self, asset: Asset) -> Size {
   if @may_clear(asset) { asset.size } else { @lacks(asset) }
@@ -79,9 +101,7 @@ pub fn Peer.offer(self, supplies: [Supply], free_in: Estimate) -> Offer {
 
   // It offers to start without copying only if it was heard to have each file whole, and is sure to
   // keep it.
-  claim (result.copy_time == 0s) == every supply in supplies {
-    @is_known_to_have(supply.asset) and if @spared is some(spared) { spared.has(supply.asset) }
-  }
+  claim (result.copy_time == 0s) == every supply in supplies { @still_has(supply.asset) }
 
   var bytes = 0, copy_time = 0s
   for supply in supplies {
@@ -96,7 +116,16 @@ pub fn Peer.offer(self, supplies: [Supply], free_in: Estimate) -> Offer {
 pub data Roster { peers: List<Peer> }
 
 pub fn Roster.new(plan: Office) -> Roster {
-  Roster { peers: plan.machine_ids().map(id => Peer { id, machine: plan.machine(id) }) }
+  peers = plan.machine_ids().map(id => {
+    own = plan.cleanings.filter(cleaning => cleaning.machine == id)
+    Peer { id, machine: plan.machine(id), cleanings: own.map(cleaning => cleaning.at).sorted() }
+  })
+
+  Roster { peers }
+}
+
+pub fn Roster.note_cleanings(edit self, now: Duration) {
+  for edit peer in @peers { peer.may_be_cleaned = peer.is_cleaned_unheard(now) }
 }
 
 pub fn Roster.peer(self, id: MachineId) -> edit Peer { @peers[Int(id)] }

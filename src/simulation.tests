@@ -5,6 +5,7 @@ import ./office_file
 import ./protocol { Transfer }
 import ./random_office
 import ./report { Report }
+import ./roster { Roster }
 
 // Copying the tower takes 100s, and a few more for the messages.
 const two_machines = """
@@ -583,9 +584,7 @@ fn audit_run(text: Str, seed: Int, is_reliable: Bool, mended_at: Duration? = non
       auditor.check_disk(id, world.stations[Int(id)].disk.copies)
     }
 
-    for peer in world.dispatcher.roster.peers {
-      auditor.check_beliefs(peer.id, asset => peer.will_keep(asset))
-    }
+    check_beliefs(auditor, world.dispatcher.roster, step.now)
 
     // No machine of a reliable office is ever out of reach, so every original is a source.
     if is_reliable {
@@ -604,6 +603,20 @@ fn audit_run(text: Str, seed: Int, is_reliable: Bool, mended_at: Duration? = non
   auditor.check_ending(world.now, results.text(plan, ending), ending.traffic)
   expect results.is_complete() == ending.obstacles.is_empty()
   if not results.is_complete() { world.check_aftermath() }
+}
+
+// The dispatcher allows for cleanings as it begins a review, so this checks what one would go by
+// now.
+fn check_beliefs(auditor: audit.Auditor, roster: Roster, now: Duration) {
+  if roster.peers.any(peer => peer.may_be_cleaned != peer.is_cleaned_unheard(now)) {
+    var current = copy roster
+    current.note_cleanings(now)
+    return check_beliefs(auditor, current, now)
+  }
+
+  for peer in roster.peers {
+    auditor.check_beliefs(peer.id, asset => peer.will_keep(asset))
+  }
 }
 
 // A view that the report gave up on wouldn't have finished if the run had gone on.

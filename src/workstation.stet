@@ -116,7 +116,7 @@ pub fn Workstation.lose_power(edit self, edit out: Outbox) {
 }
 
 // Clears the copies that it has gathered, except those of a view that it's rendering. The
-// dispatcher learns of it from the next status.
+// dispatcher learns what's left from the next status.
 pub fn Workstation.clean(edit self, edit out: Outbox) {
   // It sends nothing, and keeps its view.
   claim identical(out.envelopes, (old out).envelopes) and @task == (old self).task
@@ -157,6 +157,7 @@ fn Workstation.report(edit self, now: Duration, edit out: Outbox) {
   @report_at = now + protocol.heartbeat
   status = Status {
     number: @status_number,
+    sent_at: now,
     order_number: @order_number,
     work: @work(),
     copies: @disk.copies,
