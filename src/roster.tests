@@ -70,13 +70,15 @@ test "wanted copies are precious, and the last one within reach most of all" {
   expect roster.precious(first, asset => asset == tower) == [tower]
 }
 
-// A real disk takes some of the jobs, as if the other orders were lost.
+// A real disk takes some of the jobs, as if the other orders were lost. The first may be overtaken
+// by a cleaning that leaves a render's files, and by the status that follows it.
 test "a copy that's counted on survives whichever orders arrive" {
+  cleanings: List<Duration> = each([], [1m])
   for seed in 0..3000 {
     var rng = random.new(seed)
     files = List.filled_by(6, number => Asset { number, size: rng.between(1, 5) })
     machine = Machine { name: "m", disk_size: rng.between(10, 14), link: 1, originals: Set() }
-    var disk = Disk(machine), peer = Peer { id: first, machine }
+    var disk = Disk(machine), peer = Peer { id: first, machine, cleanings }
     for asset in files {
       _ = disk.make_room([asset], [])
       _ = disk.store(asset, 0, asset.size)
@@ -87,6 +89,11 @@ test "a copy that's counted on survives whichever orders arrive" {
       precious = rng.sample(peer.status.copies.keys(), peer.status.copies.size)
       job = Job { view: ViewId(0), needs: rng.sample(files, 2), render_time: 1m, precious }
       peer.expect_clearing(job)
+      if peer.next_cleaning() is some(at) {
+        _ = disk.clean(rng.sample(files, 4))
+        peer.status = Status { ..peer.status, sent_at: at, copies: disk.copies }
+      }
+
       if rng.chance(0.7) { _ = disk.make_room(job.needs, job.precious) }
       expect files.all(asset => disk.has(asset) or not peer.will_keep(asset))
     }
