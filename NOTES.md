@@ -55,7 +55,7 @@ Moves and cleanings break none of these rules, whichever messages are lost, repe
   This goes by what the dispatcher has heard, less the copies that earlier views were sent to clear,
   even at the same instant.
 - A copy doesn't make a view ready or shorten its estimate unless it's sure to survive every order
-  that its machine hasn't confirmed.
+  that its machine hasn't confirmed, even one that a cleaning overtakes.
 - In estimates and in transfers, a source that may have cleared a file counts only if no machine within
   reach is sure to keep it. A copy that's already under way changes source at the next look over the queue.
 - A reason gives what the dispatcher had heard and ordered by then, so the bytes that are really
@@ -118,7 +118,7 @@ Moves and cleanings break none of these rules, whichever messages are lost, repe
   image is kept, though its files aren't.
 - A cleaning sends no message, but the dispatcher knows its time. From then until it hears a status that
   was sent afterwards, it counts on none of that machine's copies, even if the machine was rendering or off.
-  They're still within reach meanwhile, so rule 3 applies. It doesn't plan for a cleaning that's still to come.
+  They're still within reach meanwhile, so rule 3 applies. No estimate looks ahead to a cleaning.
 - A status tells of more than a copy's progress if a copy has gone or shrunk, or if it's the first since a
   cleaning and the dispatcher has looked over its queue while it doubted that machine's copies.
 - The run doesn't wait for a cleaning, and one that's due after the end prints nothing.

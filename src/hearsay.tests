@@ -92,11 +92,11 @@ fn Hearsay.given_up_at(self, id: MachineId) -> Duration {
 
 pub fn Hearsay.observe(edit self, now: Duration, event: Event) {
   match event {
-    :placed(view, offer, _) => @give(offer.machine, view)
+    :placed(view, offer, _) => @give(now, offer.machine, view)
     :moved(move) => {
       @departures.push((move.view, move.from.machine))
       @machines[Int(move.from.machine)].job = none
-      @give(move.to.machine, move.view)
+      @give(now, move.to.machine, move.view)
     }
     :arranged(id, transfer) => @machines[Int(id)].transfer = transfer
     :withdrawn(_, id, :silence) => @machines[Int(id)].is_taken_off = true
@@ -119,8 +119,8 @@ pub fn Hearsay.observe(edit self, now: Duration, event: Event) {
   }
 }
 
-fn Hearsay.give(edit self, id: MachineId, view: ViewId) {
-  doomed = @to_clear(id, view)
+fn Hearsay.give(edit self, now: Duration, id: MachineId, view: ViewId) {
+  doomed = @to_clear(now, id, view)
   edit heard = @machines[Int(id)]
   heard.job = view
   heard.is_taken_off = false
@@ -182,14 +182,17 @@ pub fn Hearsay.last_copies(self, id: MachineId) -> List<Asset> {
 }
 
 // The files that the machine isn't sure to keep beside this view's. Last copies have the first call
-// on what room there is. If its disk is in doubt already, so is every copy after one that won't
-// fit.
-fn Hearsay.to_clear(self, id: MachineId, view: ViewId) -> List<Asset> {
+// on what room there is. If its disk is in doubt already, or a cleaning may come before the order,
+// so is every copy after one that won't fit.
+fn Hearsay.to_clear(self, now: Duration, id: MachineId, view: ViewId) -> List<Asset> {
   heard = @machines[Int(id)]
+  is_unsettled = heard.is_in_doubt
+    or heard.may_be_cleaned()
+    or @plan.cleanings.any(cleaning => cleaning.machine == id and cleaning.at > now)
   var kept = @needs(view) + @plan.machines[Int(id)].originals.keys()
   for asset in @last_copies(id) + heard.status.copies.keys() {
     if not @is_wanted(asset) { continue }
-    if @has_room(id, kept + [asset]) { kept.push(asset) } else if heard.is_in_doubt { break }
+    if @has_room(id, kept + [asset]) { kept.push(asset) } else if is_unsettled { break }
   }
 
   @plan.views.flat_map(other => other.needs).filter(asset => not kept.has(asset))

@@ -82,8 +82,9 @@ pub fn Peer.expect_clearing(edit self, job: Job) {
     if asset.size <= free {
       kept.add(asset)
       free -= asset.size
-    } else if @spared is not none {
-      // An earlier job may have cleared enough for this copy to fit, in place of any later one.
+    } else if @spared is not none or @next_cleaning() is not none {
+      // An earlier job, or a cleaning that overtakes this one, may clear enough for this copy to
+      // fit, in place of any later one.
       break
     }
   }
