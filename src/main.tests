@@ -1059,3 +1059,92 @@ test "a copy that outlasts a cleaning counts again once its machine is heard fro
 
   expect_report(input, expected)
 }
+
+test "a view doesn't wait for a machine that has to keep a last copy" with scenarios {
+  input = """
+    file a@1 size=10GB
+    file b@1 size=10GB
+    machine old disk=10GB link=1Gbps has=a@1
+    machine store disk=10GB link=1Gbps has=b@1
+    machine ipe disk=15GB link=1Gbps
+    machine cedro disk=15GB link=10Mbps
+    view short needs=a@1 takes=5m limit=0s
+    view long needs=b@1 takes=5h limit=0s
+    view early needs=a@1 takes=2h10m limit=0s
+    view roof needs=b@1 takes=10m limit=8h at=10m
+    view hall needs=a@1 takes=10m limit=8h at=3h
+    off old at=6m
+    """
+
+  expected = """
+    0:00:00  short goes to old: its files are already there
+    0:00:00  long goes to store: its files are already there
+    0:00:00  early goes to ipe: its waiting limit has passed, so it accepts copying 10 GB (1m20s)
+    0:05:00  short is done: old finished it at 0:05:00
+    0:06:00  (old is switched off)
+    0:06:18  old has gone silent
+    0:10:00  roof goes to cedro: copying 10 GB (2h13m20s) is no slower than waiting for store (4h50m1s)
+    2:11:20  early is done: ipe finished it at 2:11:20
+    2:33:36  roof is done: cedro finished it at 2:33:36
+    3:00:00  hall goes to ipe: its files are already there
+    3:10:00  hall is done: ipe finished it at 3:10:00
+    5:00:00  long is done: store finished it at 5:00:00
+
+    View   Machine  Started  Finished    Bytes copied
+    short  old      0:00:00   0:05:00               0
+    long   store    0:00:00   5:00:00               0
+    early  ipe      0:01:20   2:11:20  10,000,000,000
+    roof   cedro    2:23:36   2:33:36  10,000,000,000
+    hall   ipe      3:00:00   3:10:00               0
+
+    Finished 5 of 5 views by 5:00:00.
+    Copied 20,000,000,000 bytes (20 GB), and sent 20 GB to do so.
+    The network lost 0 of 43,365 messages.
+
+    """
+
+  expect_report(input, expected)
+}
+
+test "a view waits for a machine whose last copy only its own view needs" with scenarios {
+  input = """
+    file a@1 size=10GB
+    file b@1 size=10GB
+    machine old disk=10GB link=1Gbps has=a@1
+    machine store disk=10GB link=1Gbps has=b@1
+    machine ipe disk=15GB link=1Gbps
+    machine cedro disk=15GB link=10Mbps
+    view short needs=a@1 takes=5m limit=0s
+    view long needs=b@1 takes=5h limit=0s
+    view early needs=a@1 takes=2h10m limit=0s
+    view roof needs=b@1 takes=10m limit=8h at=10m
+    off old at=6m
+    """
+
+  expected = """
+    0:00:00  short goes to old: its files are already there
+    0:00:00  long goes to store: its files are already there
+    0:00:00  early goes to ipe: its waiting limit has passed, so it accepts copying 10 GB (1m20s)
+    0:05:00  short is done: old finished it at 0:05:00
+    0:06:00  (old is switched off)
+    0:06:18  old has gone silent
+    0:10:00  roof waits for ipe: it should start there in 2h2m41s, while copying 10 GB to cedro would take 2h13m20s
+    2:11:20  early is done: ipe finished it at 2:11:20
+    2:11:20  roof goes to ipe: copying 10 GB (1m20s) is no slower than waiting for store (2h48m40s)
+    2:22:40  roof is done: ipe finished it at 2:22:40
+    5:00:00  long is done: store finished it at 5:00:00
+
+    View   Machine  Started  Finished    Bytes copied
+    short  old      0:00:00   0:05:00               0
+    long   store    0:00:00   5:00:00               0
+    early  ipe      0:01:20   2:11:20  10,000,000,000
+    roof   ipe      2:12:40   2:22:40  10,000,000,000
+
+    Finished 4 of 4 views by 5:00:00.
+    Copied 20,000,000,000 bytes (20 GB), and sent 20 GB to do so.
+    The network lost 0 of 27,520 messages.
+
+    """
+
+  expect_report(input, expected)
+}
