@@ -102,6 +102,44 @@ pub fn shortage(seed: Int) -> Text {
   text
 }
 
+// Writes the file for an office whose small disks are busy, and may have the last copies of old
+// files, when `roof` weighs them against a slow machine. Nothing that happens later is a surprise.
+pub fn last_copies(seed: Int) -> Text {
+  var rng = random.new(seed), text = ""
+  for number in 0..3 {
+    text.add("file old@{number} size={rng.between(1, 2) * 10}MB\n")
+  }
+
+  text.add("""
+    file new@1 size=20MB
+    machine archive disk=60MB link=800Mbps has=old@0,old@1,old@2
+    machine store disk=20MB link=800Mbps has=new@1
+    machine slow disk=1GB link=400kbps
+    view first needs=old@0 takes=30s limit=0s
+    view long needs=new@1 takes=10m limit=0s
+    view roof needs=new@1 takes=10s limit=1h at=90s
+    off archive at=60s
+
+    """)
+
+  for number in 0..rng.between(1, 3) {
+    text.add("machine m{number} disk={rng.between(2, 4) * 10}MB link=80Mbps\n")
+    text.add("view early{number} needs=old@{rng.below(3)} takes={rng.between(2, 6)}m limit=0s\n")
+  }
+
+  // This one may be making another copy by then.
+  if rng.chance(0.5) {
+    text.add("machine helper disk=20MB link={rng.between(1, 3) * 500}kbps\n")
+    text.add("view middle needs=old@{rng.below(3)} takes=5m limit=0s at=85s\n")
+  }
+
+  for number in 0..rng.below(4) {
+    text.add("view late{number} needs=old@{rng.below(3)} takes=10s limit=1h at=10m\n")
+  }
+
+  text
+}
+
 // Writes the file for an office that loses most of its messages. Its sources are busy and often
 // seem gone, so its small disks are given one view after another before they're heard from.
 pub fn churn(seed: Int) -> Text {

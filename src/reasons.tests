@@ -226,10 +226,34 @@ fn Reasons.busy_offers(self, heard: Hearsay, now: Duration, view: ViewId) -> Lis
     if heard.machines[Int(id)].is_silent or not heard.fits(id, view) { continue }
     line = @lines.get(id) else Line {}
     files = heard.needs(view).filter(asset => not (heard.needs(job) + line.files).has(asset))
-    offers.push(estimate(heard, id, files, free_in(heard, now, id) + line.takes))
+    offer = estimate(heard, id, files, free_in(heard, now, id) + line.takes)
+    if offer.bytes == 0 or not is_kept_off(heard, now, view, id) { offers.push(offer) }
   }
 
   offers
+}
+
+// Whether the rule on last copies will keep the view off this busy machine, once the machine's own
+// view has finished. By then, other machines may have finished the copies that they're making.
+fn is_kept_off(heard: Hearsay, now: Duration, view: ViewId, id: MachineId) -> Bool {
+  if now >= heard.deadline(view) { return false }
+  own = heard.machines[Int(id)].job else panic("the machine isn't busy")
+  others = heard.plan.machine_ids().filter(other => other != id)
+  fetched = others.flat_map(other => {
+    job = heard.machines[Int(other)].job else return []
+    if heard.machines[Int(other)].is_silent { return [] }
+    takes = free_in(heard, now, other) - heard.plan.views[Int(job)].render_time
+    if takes <= free_in(heard, now, id) { heard.needs(job) } else { [] }
+  })
+
+  left = heard.plan.view_ids().filter(other => other != own and not heard.finished.has(other))
+  last = left.flat_map(other => heard.needs(other)).filter(asset => {
+    (heard.keeps(id, asset) or heard.needs(own).has(asset))
+      and not fetched.has(asset)
+      and not others.any(other => heard.keeps(other, asset))
+  })
+
+  not heard.has_room(id, heard.needs(view) + last)
 }
 
 fn free_in(heard: Hearsay, now: Duration, id: MachineId) -> Duration {

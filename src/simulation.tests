@@ -751,6 +751,35 @@ test "every rule holds in enough offices with cleanings to meet the rare cases" 
   for seed in List.filled_by(800, at => at) + [26_929, 39_233] { audit_cleanings(seed) }
 }
 
+// The auditor shares any mistake in the rules for estimates. This knows none of them, and compares
+// what each view is told with when it starts, allowing a few seconds for messages. It returns how
+// many views waited.
+fn expect_waits_are_true(text: Str) -> Int {
+  var told = Map<ViewId, Duration>(), started = Map<ViewId, Duration>()
+  _ = run(office_file.parse(text), 1, 24h, (at, event) => match event {
+    :waits(view, busy, _) => _ = told.get_or_insert(view, at + busy.starts_in())
+    :started(_, view) => started[view] = at
+    else => {}
+  })
+
+  for view, expected in told { expect (started[view] - expected).abs() < 3s }
+  told.size
+}
+
+test "a view starts when it was told, though busy machines have last copies" {
+  set_time_limit(120s)
+  var waits = 0
+  for seed in 0..300 {
+    waits += expect_waits_are_true(random_office.last_copies(seed))
+  }
+
+  expect waits > 150
+}
+
+test "every rule holds when busy machines have last copies" (seed: u32) {
+  audit_run(random_office.last_copies(seed), seed, false)
+}
+
 test "a seed always gives the same run" {
   text = random_office.crowded(7, false)
   expect run_office([text], 1) == run_office([text], 1)
