@@ -54,6 +54,9 @@ Moves and cleanings break none of these rules, whichever messages are lost, repe
   unfinished view needs. It takes one only when it's overdue and no other idle machine has room.
   This goes by what the dispatcher has heard, less the copies that earlier views were sent to clear,
   even at the same instant.
+- A view doesn't wait for a busy machine that this rule would keep it off once it's free, or name it in its
+  reason. The files that the machine is still copying count as its copies. A file is no bar if only that
+  machine's own view needs it, or if another machine's copy for its own view should be over by then.
 - A copy doesn't make a view ready or shorten its estimate unless it's sure to survive every order
   that its machine hasn't confirmed, even one that a cleaning overtakes.
 - In estimates and in transfers, a source that may have cleared a file counts only if no machine within

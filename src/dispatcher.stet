@@ -457,6 +457,16 @@ fn Dispatcher.keeps_last_copies(self, id: MachineId, view: View) -> Bool {
   @plan.machine(id).can_hold(view.needs + last)
 }
 
+// Whether that rule will keep the view off this busy machine once it has finished its job.
+fn Dispatcher.will_be_kept_off(self, id: MachineId, job: Job, view: View, now: Duration) -> Bool {
+  if now >= view.deadline() { return false }
+  last = @roster.sole_copies_once_free(id, now).filter(asset => {
+    @demand[asset] > (if job.needs.has(asset) { 1 } else { 0 }) and not view.needs.has(asset)
+  })
+
+  not @plan.machine(id).can_hold(view.needs + last)
+}
+
 // Each unsorted view waits for the machine on which it would start soonest. It's counted there only
 // if it's overdue or will be ready there, since a later view might otherwise choose before it.
 fn Dispatcher.line_up(self, now: Duration, edit lines: Lines) {
@@ -482,7 +492,8 @@ fn Dispatcher.busy_offers(
     if not peer.is_present or not peer.machine.can_hold(view.needs) { continue }
     line = lines.by_machine.get_or_insert_by(peer.id, () => Line { gains: Set.of(job.needs) })
     to_copy = supplies.filter(supply => not line.gains.has(supply.asset))
-    offers.push(peer.offer(to_copy, @roster.free_in(peer.id, now) + line.takes))
+    offer = peer.offer(to_copy, @roster.free_in(peer.id, now) + line.takes)
+    if offer.bytes == 0 or not @will_be_kept_off(peer.id, job, view, now) { offers.push(offer) }
   }
 
   offers

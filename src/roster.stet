@@ -222,7 +222,11 @@ pub fn Roster.free_in(self, id: MachineId, now: Duration) -> Estimate {
     return max(started + job.render_time - now, 0s)
   }
 
-  peer.offer(@supplies(job.needs, id), 0s).copy_time + job.render_time
+  @copy_left(id, job) + job.render_time
+}
+
+fn Roster.copy_left(self, id: MachineId, job: Job) -> Estimate {
+  @peer(id).offer(@supplies(job.needs, id), 0s).copy_time
 }
 
 // This machine's copies of wanted files that no other machine within reach will keep.
@@ -240,6 +244,31 @@ pub fn Roster.last_copies(self, id: MachineId, is_wanted: fn(Asset) -> Bool) -> 
       and holder.can_serve(asset)
       and not @peers.any(peer => peer.id != id and peer.will_keep(asset))
   })
+}
+
+// The copies that this busy machine should have once it's free, and that no other machine within
+// reach will keep or should have fetched by then.
+pub fn Roster.sole_copies_once_free(self, id: MachineId, now: Duration) -> List<Asset> {
+  holder = @peer(id)
+  job = holder.order.job else panic("only a busy machine is asked about")
+  var held = Set.of(job.needs)
+  held.extend(holder.status.copies.keys().filter(asset => holder.will_keep(asset)))
+  held.retain(asset => {
+    not holder.machine.originals.has(asset)
+      and not @peers.any(peer => peer.id != id and peer.will_keep(asset))
+  })
+
+  for peer in @peers {
+    if peer.id != id
+        and peer.is_present
+        and peer.order.job is some(other)
+        and other.needs.any(asset => held.has(asset))
+        and @copy_left(peer.id, other) <= @free_in(id, now) {
+      held = held.difference(Set.of(other.needs))
+    }
+  }
+
+  held.keys()
 }
 
 // The copies that this machine should clear last: those of wanted files, with its last copies
