@@ -1148,3 +1148,42 @@ test "a view waits for a machine whose last copy only its own view needs" with s
 
   expect_report(input, expected)
 }
+
+test "a view says once that it waits, though it comes to expect another machine" with scenarios {
+  input = """
+    file a@1 size=10GB
+    file b@1 size=100GB
+    machine ipe disk=200GB link=1Gbps has=a@1,b@1
+    machine cedro disk=50GB link=1Gbps has=a@1
+    machine laptop disk=50GB link=10Mbps
+    view one needs=a@1 takes=20m limit=8h
+    view two needs=a@1 takes=30m limit=8h
+    view roof needs=a@1 takes=5m limit=8h
+    view rush needs=b@1 takes=1h limit=0s at=5m
+    """
+
+  expected = """
+    0:00:00  one goes to ipe: its files are already there
+    0:00:00  two goes to cedro: its files are already there
+    0:00:00  roof waits for ipe: it should start there in 20m, while copying 10 GB to laptop would take 2h13m20s
+    0:20:00  one is done: ipe finished it at 0:20:00
+    0:20:00  rush goes to ipe: its files are already there
+    0:30:00  two is done: cedro finished it at 0:30:00
+    0:30:00  roof goes to cedro: its files are already there
+    0:35:00  roof is done: cedro finished it at 0:35:00
+    1:20:00  rush is done: ipe finished it at 1:20:00
+
+    View  Machine  Started  Finished  Bytes copied
+    one   ipe      0:00:00   0:20:00             0
+    two   cedro    0:00:00   0:30:00             0
+    roof  cedro    0:30:00   0:35:00             0
+    rush  ipe      0:20:00   1:20:00             0
+
+    Finished 4 of 4 views by 1:20:00.
+    Copied 0 bytes (0 B), and sent 0 B to do so.
+    The network lost 0 of 7,215 messages.
+
+    """
+
+  expect_report(input, expected)
+}
