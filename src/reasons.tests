@@ -9,8 +9,9 @@ import ./placement { Move, Offer, Reason }
 // bring.
 type Line { takes: Duration = 0s, files: List<Asset> = [] }
 
-// A reason to wait is given only once, so `holdups` has each queued view's latest. `lines` and
-// `passed`, the views that have had their turn, last for one round of choosing.
+// A reason to wait is given only once, so `holdups` has each queued view's latest, unless it named
+// a machine that has since gone silent. `lines` and `passed`, the views that have had their turn,
+// last for one round of choosing.
 pub type Reasons {
   holdups: Map<ViewId, Event> = Map(),
   lines: Map<MachineId, Line> = Map(),
@@ -35,16 +36,24 @@ pub fn Reasons.observe(edit self, heard: Hearsay, now: Duration, event: Event) {
     :waits(view, busy, idle) => {
       @begin_turn(heard, now, view)
       expect idle == best_idle_offer(heard, now, view)
-      expect @busy_offers(heard, now, view).has(busy)
-        and busy.free_in + busy.copy_time < idle.copy_time
+      expect busy == @awaited(heard, now, view)
+      expect @holdups.get(view) is not some(:waits(_, _, _))
       @holdups[view] = event
       @check_holdup(heard, now, view)
     }
     :blocked(view, _) | :held_back(view, _) => {
       @begin_turn(heard, now, view)
-      if event is :held_back(_, id) { expect heard.is_idle(id) and heard.fits(id, view) }
+      if event is :held_back(_, id) {
+        expect heard.is_idle(id) and heard.fits(id, view)
+        expect @holdups.get(view) is not some(:held_back(_, _))
+      }
+
+      expect @holdups.get(view) != event
       @holdups[view] = event
       @check_holdup(heard, now, view)
+    }
+    :went_silent(id) => {
+      @holdups.retain((_, said) => not (said is :waits(_, busy, _) and busy.machine == id))
     }
     :withdrawn(view, id, why) => check_withdrawal(heard, now, view, id, why)
     :arranged(id, transfer) => {
@@ -111,16 +120,19 @@ fn Reasons.check_holdup(edit self, heard: Hearsay, now: Duration, view: ViewId) 
       expect now < heard.deadline(view) and idle_offers(heard, now, view) == []
       @line_up(heard, now, view)
     }
-    some(:waits(_, busy, _)) => {
-      in_time =
-        @busy_offers(heard, now, view).filter(offer => now + offer.free_in < heard.deadline(view))
-      awaited = in_time.min_by(starts_in) else panic("no machine is due within the limit")
-      expect awaited.machine == busy.machine
+    some(:waits(_, _, _)) => {
+      awaited = @awaited(heard, now, view)
       expect best_idle_offer(heard, now, view) is some(idle) and starts_in(awaited) < idle.copy_time
       @join_line(heard, view, awaited)
     }
     else => panic("a view stays queued beside an idle machine, and no reason was given")
   }
+}
+
+fn Reasons.awaited(self, heard: Hearsay, now: Duration, view: ViewId) -> Offer {
+  in_time =
+    @busy_offers(heard, now, view).filter(offer => now + offer.free_in < heard.deadline(view))
+  in_time.min_by(starts_in) else panic("no machine is due within the limit")
 }
 
 fn Reasons.check_placement(
