@@ -45,6 +45,9 @@ Moves and cleanings break none of these rules, whichever messages are lost, repe
 - A wait counts the views already waiting for that machine, and what the machine would still copy.
   An earlier view that can use no idle machine counts where it would start soonest, if it's overdue
   or needs no copy there.
+- A view says once that it waits for a machine, and not whenever it expects a different one. It says so again
+  only after the machine that it named has gone silent, or after it has been placed or has waited for
+  something else.
 - A tie between waiting and copying goes to copying, and one between machines to the first listed.
 - Estimates go by link speeds, and share a source's link evenly among its copies. They don't allow for
   lost or slow messages, or for uneven sharing.

@@ -158,6 +158,7 @@ fn Dispatcher.call_roll(edit self, now: Duration, edit out: Outbox) -> Bool {
     peer.is_present = false
     is_anyone_lost = true
     out.record(:went_silent(peer.id))
+    @holdups.retain((_, holdup) => holdup != :machine(peer.id))
     if peer.view() is some(view) { out.record(:withdrawn(view, peer.id, :silence)) }
   }
 
@@ -499,8 +500,10 @@ fn Dispatcher.busy_offers(
   offers
 }
 
-// Returns whether this differs from what the view was last waiting for.
+// Returns whether this differs from what the view was last waiting for. Expecting a different
+// machine doesn't count.
 fn Dispatcher.note_holdup(edit self, id: ViewId, holdup: Holdup) -> Bool {
+  if holdup is :machine(_) and @holdups.get(id) is some(:machine(_)) { return false }
   is_new = @holdups.get(id) != holdup
   @holdups[id] = holdup
   is_new

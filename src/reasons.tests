@@ -32,6 +32,7 @@ pub fn Reasons.observe(edit self, heard: Hearsay, now: Duration, event: Event) {
       // The queued views have all chosen by now, and will choose again.
       @close_round(heard, now)
       expect move == next_move(heard)
+      _ = @holdups.swap_remove(move.view)
     }
     :waits(view, busy, idle) => {
       @begin_turn(heard, now, view)

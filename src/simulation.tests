@@ -159,6 +159,29 @@ test "a view moves when its machine disappears" {
   expect result.finishes == ["a store 378"] and result.withdrawals() == [:silence]
 }
 
+// `c` names `home`. From 5m on it expects `store`, as `d` is overdue and fits only on `home`.
+test "a view says again that it waits only once the machine that it named has gone silent" {
+  (lost, named): (Str, List<Int>) = each(("home", [0, 2]), ("store", [0]))
+  result = run_office([
+    "file tower@1 size=1GB",
+    "file city@1 size=8GB",
+    "machine home disk=9GB link=80Mbps has=tower@1,city@1",
+    "machine spare disk=1GB link=1Mbps",
+    "machine store disk=1GB link=80Mbps has=tower@1",
+    "view a needs=tower@1 takes=10m limit=8h",
+    "view b needs=tower@1 takes=11m limit=8h",
+    "view c needs=tower@1 takes=1m limit=8h",
+    "view d needs=city@1 takes=5m limit=0s at=5m",
+    "off {lost} at=6m",
+  ])
+
+  waits = result.events.filter_map(event => {
+    if event is :waits(view, busy, _) and view == ViewId(2) { Int(busy.machine) } else { none }
+  })
+
+  expect waits == named
+}
+
 test "a restart that's too quick to be missed is still noticed" {
   result =
     run_office([two_machines, "view a needs=tower@1 takes=5m limit=1h", "off home at=1m for=5s"])
