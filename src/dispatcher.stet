@@ -1,10 +1,12 @@
 // The rules that the dispatcher follows. Whenever it learns something, it reviews the queue, and
 // sends a new order to each workstation that should be doing something else.
+part lines
+
 import ./events { Outbox, Render, Withdrawal }
 import ./office { Asset, MachineId, Office, View, ViewId }
 import ./placement { Estimate, Move, Offer, Reason }
 import ./protocol { Job, Status }
-import ./roster { Roster, Supply }
+import ./roster { Roster }
 
 // How many heartbeats a machine may miss before it's taken to have disappeared.
 const missed_heartbeats = 10
@@ -12,30 +14,17 @@ const missed_heartbeats = 10
 // What a view was last said to be waiting for, so that it's said only once.
 type Holdup = machine(MachineId) | file(Asset) | last_copy
 
-// The views that wait for a busy machine, of those that have had their turn in this review: how
-// long they should take there, and the files that it will have gained by then, counting its own
-// view's.
-type Line { takes: Estimate = 0s, gains: Set<Asset> }
-
-// `unsorted` has the views that could use no idle machine, and haven't been put in a line yet. That
-// takes time, so it's left until another view needs an estimate.
-type Lines { by_machine: Map<MachineId, Line> = Map(), unsorted: List<ViewId> = [] }
-
-fn Lines.join(edit self, view: View, offer: Offer) {
-  edit line = @by_machine[offer.machine]
-  line.takes += offer.copy_time + view.render_time
-  line.gains.extend(view.needs)
-}
-
 // `upcoming` has the views that aren't submitted yet, with the next one last. `open` has those that
 // are submitted and unfinished, oldest first. `demand` counts how many of both need each file.
-// `moved_off` pairs each view that has moved with each machine that it left.
+// `moved_off` pairs each view that has moved with each machine that it left. `fits` says, for each
+// view, which machines can hold its files.
 pub type Dispatcher {
   pub readonly plan: Office,
   pub readonly roster: Roster,
   upcoming: List<ViewId>,
   open: List<ViewId> = [],
   demand: Map<Asset, Int>,
+  fits: List<List<Bool>>,
   holdups: Map<ViewId, Holdup> = Map(),
   moved_off: Set<(ViewId, MachineId)> = Set(),
   changed_orders: Set<MachineId> = Set(),
@@ -57,6 +46,9 @@ pub type Dispatcher {
   claim @roster.peers.size == @plan.machines.size
   claim every at, peer in @roster.peers {
     Int(peer.id) == at and identical(peer.machine, @plan.machines[at])
+  }
+  claim @fits.size == @plan.views.size and every at, view in @plan.views {
+    @fits[at] == @plan.machines.map(machine => machine.has_room_for(view.needs))
   }
   // The next view to be submitted is the last in `upcoming`.
   claim every id in @upcoming { 0 <= Int(id) < @plan.views.size }
@@ -111,7 +103,8 @@ pub fn Dispatcher.new(plan: Office) -> Dispatcher {
     for asset in view.needs { demand.increment(asset) }
   }
 
-  Dispatcher { plan, roster: Roster(plan), upcoming, demand }
+  fits = plan.views.map(view => plan.machines.map(machine => machine.can_hold(view.needs)))
+  Dispatcher { plan, roster: Roster(plan), upcoming, demand, fits }
 }
 
 pub fn Dispatcher.unfinished(self) -> List<ViewId> { @open + @upcoming }
@@ -343,7 +336,7 @@ fn Dispatcher.place_waiting_views(edit self, now: Duration, edit out: Outbox) {
   underway =
     Set.of(@roster.peers.filter_map(peer => if peer.is_present { peer.view() } else { none }))
   queue = @open.filter(id => not underway.has(id)).sorted_by(id => @urgency(id, now))
-  var lines = Lines {}
+  var lines = Lines { memo: Memo(@plan) }
   groups = queue.chunks_by(id => @urgency(id, now))
 
   // An overdue view that could be placed is always among those whose turn is still to come.
@@ -409,20 +402,22 @@ fn Dispatcher.consider(
   }
 
   view = @plan.view(id)
-  var candidates = idle.filter(machine => @plan.machine(machine).can_hold(view.needs))
+  var candidates = idle.filter(machine => @fits[Int(id)][Int(machine)])
   if candidates.is_empty() {
     lines.unsorted.push(id)
     return
   }
 
-  if @roster.first_unreachable(view.needs) is some(asset) {
+  @line_up(now, edit lines)
+  costs = @costs(view, edit lines) else {
+    asset = @roster.first_unreachable(view.needs) else panic("a file isn't within reach")
     if @note_holdup(id, :file(asset)) { out.record(:blocked(id, asset)) }
     return
   }
 
   // Clearing a file's last copy strands other views, so only an overdue view with no choice does
   // it.
-  harmless = candidates.filter(machine => @keeps_last_copies(machine, view))
+  harmless = candidates.filter(machine => @spares_last_copies(machine, view, now, edit lines))
   if not harmless.is_empty() {
     candidates = harmless
   } else if now < view.deadline() {
@@ -431,15 +426,14 @@ fn Dispatcher.consider(
     return
   }
 
-  @line_up(now, edit lines)
-  supplies = @roster.supplies(view.needs)
-  idle_offers = candidates.map(machine => @roster.peer(machine).offer(supplies, 0s))
-  busy_offers = @busy_offers(view, supplies, now, edit lines)
+  idle_offers = candidates.map(machine => costs[Int(machine)].offer(machine, 0s))
+  busy_offers = @busy_offers(id, costs, now, edit lines)
   match placement.choose(idle_offers, busy_offers, view.deadline() - now) {
     :place(offer, reason) => {
       out.record(:placed(id, offer, reason))
       @assign(id, offer.machine, edit out)
       idle.retain(machine => machine != offer.machine)
+      lines.memo = Memo(@plan)
     }
     :wait(awaited, passed_over) => {
       lines.join(view, awaited)
@@ -453,51 +447,20 @@ fn Dispatcher.consider(
 
 fn Dispatcher.is_wanted(self, asset: Asset) -> Bool { @demand[asset] > 0 }
 
+// The last copies of wanted files that this machine has or, if it's busy, should have once it's
+// free. By then, its own view wants none.
+fn Dispatcher.guarded_copies(self, id: MachineId, now: Duration) -> Set<Asset> {
+  job = @roster.peer(id).order.job
+    else return Set.of(@roster.last_copies(id, asset => @is_wanted(asset)))
+  own = Set.of(job.needs)
+  var guarded = @roster.sole_copies_once_free(id, now)
+  guarded.retain(asset => @demand[asset] > if own.has(asset) { 1 } else { 0 })
+  guarded
+}
+
 fn Dispatcher.keeps_last_copies(self, id: MachineId, view: View) -> Bool {
-  last = @roster.last_copies(id, asset => @is_wanted(asset) and not view.needs.has(asset))
-  @plan.machine(id).can_hold(view.needs + last)
-}
-
-// Whether that rule will keep the view off this busy machine once it has finished its job.
-fn Dispatcher.will_be_kept_off(self, id: MachineId, job: Job, view: View, now: Duration) -> Bool {
-  if now >= view.deadline() { return false }
-  last = @roster.sole_copies_once_free(id, now).filter(asset => {
-    @demand[asset] > (if job.needs.has(asset) { 1 } else { 0 }) and not view.needs.has(asset)
-  })
-
-  not @plan.machine(id).can_hold(view.needs + last)
-}
-
-// Each unsorted view waits for the machine on which it would start soonest. It's counted there only
-// if it's overdue or will be ready there, since a later view might otherwise choose before it.
-fn Dispatcher.line_up(self, now: Duration, edit lines: Lines) {
-  for id in replace(edit lines.unsorted, []) {
-    view = @plan.view(id)
-    if @roster.first_unreachable(view.needs) is not none { continue }
-    offers = @busy_offers(view, @roster.supplies(view.needs), now, edit lines)
-    soonest = offers.min_by(offer => offer.starts_in()) else continue
-    if now >= view.deadline() or soonest.bytes == 0 { lines.join(view, soonest) }
-  }
-}
-
-fn Dispatcher.busy_offers(
-  self,
-  view: View,
-  supplies: [Supply],
-  now: Duration,
-  edit lines: Lines,
-) -> List<Offer> {
-  var offers = List<Offer>()
-  for peer in @roster.peers {
-    job = peer.order.job else continue
-    if not peer.is_present or not peer.machine.can_hold(view.needs) { continue }
-    line = lines.by_machine.get_or_insert_by(peer.id, () => Line { gains: Set.of(job.needs) })
-    to_copy = supplies.filter(supply => not line.gains.has(supply.asset))
-    offer = peer.offer(to_copy, @roster.free_in(peer.id, now) + line.takes)
-    if offer.bytes == 0 or not @will_be_kept_off(peer.id, job, view, now) { offers.push(offer) }
-  }
-
-  offers
+  last = @roster.last_copies(id, asset => @is_wanted(asset))
+  @plan.machine(id).can_hold_beside(view.needs, Set.of(last))
 }
 
 // Returns whether this differs from what the view was last waiting for. Expecting a different

@@ -86,3 +86,8 @@ pub fn Machine.can_hold(self, needs: [Asset]) -> Bool {
   total_size(@originals.keys()) + total_size(needs.filter(asset => not @originals.has(asset)))
     <= @disk_size
 }
+
+// Whether these files fit beside its originals and the copies that it's to keep.
+pub fn Machine.can_hold_beside(self, needs: [Asset], kept: Set<Asset>) -> Bool {
+  @can_hold(needs.filter(asset => not kept.has(asset)) + kept.keys())
+}

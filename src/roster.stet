@@ -226,7 +226,9 @@ pub fn Roster.free_in(self, id: MachineId, now: Duration) -> Estimate {
 }
 
 fn Roster.copy_left(self, id: MachineId, job: Job) -> Estimate {
-  @peer(id).offer(@supplies(job.needs, id), 0s).copy_time
+  peer = @peer(id)
+  lacking = job.needs.filter(asset => peer.will_lack(asset) > 0)
+  peer.offer(@supplies(lacking, id), 0s).copy_time
 }
 
 // This machine's copies of wanted files that no other machine within reach will keep.
@@ -248,7 +250,7 @@ pub fn Roster.last_copies(self, id: MachineId, is_wanted: fn(Asset) -> Bool) -> 
 
 // The copies that this busy machine should have once it's free, and that no other machine within
 // reach will keep or should have fetched by then.
-pub fn Roster.sole_copies_once_free(self, id: MachineId, now: Duration) -> List<Asset> {
+pub fn Roster.sole_copies_once_free(self, id: MachineId, now: Duration) -> Set<Asset> {
   holder = @peer(id)
   job = holder.order.job else panic("only a busy machine is asked about")
   var held = Set.of(job.needs)
@@ -268,7 +270,7 @@ pub fn Roster.sole_copies_once_free(self, id: MachineId, now: Duration) -> List<
     }
   }
 
-  held.keys()
+  held
 }
 
 // The copies that this machine should clear last: those of wanted files, with its last copies
