@@ -1187,3 +1187,89 @@ test "a view says once that it waits, though it comes to expect another machine"
 
   expect_report(input, expected)
 }
+
+test "a wait counts the views that are ready there, though they're listed later" with scenarios {
+  input = """
+    file tower@1 size=400GB
+    file park@1 size=9GB
+    file tree@1 size=1MB
+    machine ipe disk=1TB link=1Gbps has=tower@1,park@1
+    machine cedro disk=1TB link=100Mbps has=tree@1
+    view first needs=tower@1 takes=10m limit=8h
+    view garden needs=park@1,tree@1 takes=5m limit=8h
+    view t1 needs=tower@1 takes=10m limit=8h
+    view t2 needs=tower@1 takes=10m limit=8h
+    view t3 needs=tower@1 takes=10m limit=8h
+    view t4 needs=tower@1 takes=10m limit=8h
+    """
+
+  expected = """
+    0:00:00  first goes to ipe: its files are already there
+    0:00:00  garden goes to cedro: copying 9 GB (12m) is no slower than waiting for ipe (50m1s)
+    0:10:00  first is done: ipe finished it at 0:10:00
+    0:10:00  t1 goes to ipe: its files are already there
+    0:17:01  garden is done: cedro finished it at 0:17:01
+    0:17:01  t2 waits for ipe: it should start there in 2m59s, while copying 400 GB to cedro would take 8h53m20s
+    0:17:01  t3 waits for ipe: it should start there in 12m59s, while copying 400 GB to cedro would take 8h53m20s
+    0:17:01  t4 waits for ipe: it should start there in 22m59s, while copying 400 GB to cedro would take 8h53m20s
+    0:20:00  t1 is done: ipe finished it at 0:20:00
+    0:20:00  t2 goes to ipe: its files are already there
+    0:30:00  t2 is done: ipe finished it at 0:30:00
+    0:30:00  t3 goes to ipe: its files are already there
+    0:40:00  t3 is done: ipe finished it at 0:40:00
+    0:40:00  t4 goes to ipe: its files are already there
+    0:50:00  t4 is done: ipe finished it at 0:50:00
+
+    View    Machine  Started  Finished   Bytes copied
+    first   ipe      0:00:00   0:10:00              0
+    garden  cedro    0:12:01   0:17:01  9,000,000,000
+    t1      ipe      0:10:00   0:20:00              0
+    t2      ipe      0:20:00   0:30:00              0
+    t3      ipe      0:30:00   0:40:00              0
+    t4      ipe      0:40:00   0:50:00              0
+
+    Finished 6 of 6 views by 0:50:00.
+    Copied 9,000,000,000 bytes (9 GB), and sent 9 GB to do so.
+    The network lost 0 of 4,459 messages.
+
+    """
+
+  expect_report(input, expected)
+}
+
+test "a view that's ready there doesn't count one that would copy, though it's listed first"
+    with scenarios {
+  input = """
+    file tower@1 size=400GB
+    file park@1 size=9GB
+    file tree@1 size=1MB
+    machine ipe disk=1TB link=1Gbps has=tower@1,park@1
+    machine cedro disk=1TB link=100Mbps has=tree@1
+    view first needs=tower@1 takes=10m limit=8h
+    view garden needs=park@1,tree@1 takes=5m limit=8h
+    view t1 needs=tower@1 takes=1m limit=8h
+    """
+
+  expected = """
+    0:00:00  first goes to ipe: its files are already there
+    0:00:00  garden waits for ipe: it should start there in 11m1s, while copying 9 GB to cedro would take 12m
+    0:00:00  t1 waits for ipe: it should start there in 10m, while copying 400 GB to cedro would take 8h53m20s
+    0:10:00  first is done: ipe finished it at 0:10:00
+    0:10:00  t1 goes to ipe: its files are already there
+    0:11:00  t1 is done: ipe finished it at 0:11:00
+    0:11:00  garden goes to ipe: copying 1 MB (1s), as there's no busy machine to wait for
+    0:16:00  garden is done: ipe finished it at 0:16:00
+
+    View    Machine  Started  Finished  Bytes copied
+    first   ipe      0:00:00   0:10:00             0
+    garden  ipe      0:11:00   0:16:00     1,000,000
+    t1      ipe      0:10:00   0:11:00             0
+
+    Finished 3 of 3 views by 0:16:00.
+    Copied 1,000,000 bytes (1 MB), and sent 1 MB to do so.
+    The network lost 0 of 973 messages.
+
+    """
+
+  expect_report(input, expected)
+}
