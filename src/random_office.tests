@@ -140,6 +140,35 @@ pub fn last_copies(seed: Int) -> Text {
   text
 }
 
+// Writes the file for an office whose views all wait, in no useful order, beside a laptop. No
+// project is worth copying, and only `m0` has room for the textures that some views need. Nothing
+// that happens later is a surprise.
+pub fn backlog(seed: Int) -> Text {
+  var rng = random.new(seed), text = ""
+  (projects, textures) = (["p0@1", "p1@1", "p2@1"], ["t0@1", "t1@1", "t2@1"])
+  for project in projects { text.add("file {project} size=100GB\n") }
+  for texture in textures { text.add("file {texture} size={rng.between(1, 9) * 10}MB\n") }
+  text.add("""
+    machine store disk=1GB link=80Mbps has=t0@1,t1@1,t2@1
+    machine laptop disk=1TB link=1Mbps
+    machine m0 disk=1TB link=80Mbps has=p0@1,p1@1,p2@1
+    view first needs=p0@1 takes={rng.between(10, 60)}s limit=0s
+
+    """)
+
+  for number in 1..rng.between(1, 3) {
+    models = rng.sample(projects, rng.between(1, 2))
+    text.add("machine m{number} disk={models.size * 100}GB link=80Mbps has={models.join(",")}\n")
+  }
+
+  for number in 0..rng.between(3, 12) {
+    needs = (rng.sample(projects, 1) + rng.sample(textures, rng.below(3))).join(",")
+    text.add("view v{number} needs={needs} takes={rng.between(10_000, 90_000)}ms limit=8h\n")
+  }
+
+  text
+}
+
 // Writes the file for an office that loses most of its messages. Its sources are busy and often
 // seem gone, so its small disks are given one view after another before they're heard from.
 pub fn churn(seed: Int) -> Text {

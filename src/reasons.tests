@@ -5,16 +5,20 @@ import ./hearsay { Hearsay }
 import ./office { Asset, MachineId, ViewId }
 import ./placement { Move, Offer, Reason }
 
-// How long the views that wait for a busy machine should take there, and the files that they'll
-// bring.
-type Line { takes: Duration = 0s, files: List<Asset> = [] }
+// A view that's expected on a busy machine, and how long it should take there.
+type Waiter { view: ViewId, machine: MachineId, takes: Duration }
+
+fn Waiter.new(heard: Hearsay, view: ViewId, offer: Offer) -> Waiter {
+  takes = offer.copy_time + heard.plan.views[Int(view)].render_time
+  Waiter { view, machine: offer.machine, takes }
+}
 
 // A reason to wait is given only once, so `holdups` has each queued view's latest, unless it named
-// a machine that has since gone silent. `lines` and `passed`, the views that have had their turn,
+// a machine that has since gone silent. `waiters` and `passed`, the views that have had their turn,
 // last for one round of choosing.
 pub type Reasons {
   holdups: Map<ViewId, Event> = Map(),
-  lines: Map<MachineId, Line> = Map(),
+  waiters: List<Waiter> = [],
   passed: Set<ViewId> = Set(),
 }
 
@@ -74,7 +78,7 @@ pub fn Reasons.end_round(edit self, heard: Hearsay, now: Duration) {
 
 fn Reasons.close_round(edit self, heard: Hearsay, now: Duration) {
   @pass_over(heard, now, heard.queued(now))
-  @lines.clear()
+  @waiters.clear()
   @passed.clear()
 }
 
@@ -104,13 +108,9 @@ fn Reasons.pass_over(edit self, heard: Hearsay, now: Duration, views: [ViewId]) 
 fn Reasons.line_up(edit self, heard: Hearsay, now: Duration, view: ViewId) {
   if not heard.needs(view).all(asset => heard.is_reachable(asset)) { return }
   soonest = @busy_offers(heard, now, view).min_by(starts_in) else return
-  if now >= heard.deadline(view) or soonest.bytes == 0 { @join_line(heard, view, soonest) }
-}
-
-fn Reasons.join_line(edit self, heard: Hearsay, view: ViewId, offer: Offer) {
-  edit line = @lines.get_or_insert(offer.machine, Line {})
-  line.takes += offer.copy_time + heard.plan.views[Int(view)].render_time
-  line.files.extend(heard.needs(view))
+  if now >= heard.deadline(view) or soonest.bytes == 0 {
+    @waiters.push(Waiter(heard, view, soonest))
+  }
 }
 
 fn Reasons.check_holdup(edit self, heard: Hearsay, now: Duration, view: ViewId) {
@@ -124,7 +124,7 @@ fn Reasons.check_holdup(edit self, heard: Hearsay, now: Duration, view: ViewId) 
     some(:waits(_, _, _)) => {
       awaited = @awaited(heard, now, view)
       expect best_idle_offer(heard, now, view) is some(idle) and starts_in(awaited) < idle.copy_time
-      @join_line(heard, view, awaited)
+      @waiters.push(Waiter(heard, view, awaited))
     }
     else => panic("a view stays queued beside an idle machine, and no reason was given")
   }
@@ -232,15 +232,51 @@ fn best_idle_offer(heard: Hearsay, now: Duration, view: ViewId) -> Offer? {
   idle_offers(heard, now, view).min_by(offer => offer.copy_time)
 }
 
+// Each view whose turn is still to come is expected where it would start soonest without copying.
 fn Reasons.busy_offers(self, heard: Hearsay, now: Duration, view: ViewId) -> List<Offer> {
+  var later = List<Waiter>()
+  unpassed = heard.queued(now).filter(other => not @passed.has(other))
+  for other in unpassed.sorted_by(other => heard.turn(now, other)) {
+    if now >= heard.deadline(view) or not heard.homes(view).is_empty() { break }
+    if not heard.needs(other).all(asset => heard.is_reachable(asset)) { continue }
+    ready = waits(heard, now, @waiters + later, other, []).filter(offer => offer.bytes == 0)
+    if ready.min_by(starts_in) is some(offer) { later.push(Waiter(heard, other, offer)) }
+  }
+
+  waits(heard, now, @waiters, view, later)
+    .filter(offer => offer.bytes == 0 or not is_kept_off(heard, now, view, offer.machine))
+}
+
+// Plays out each busy machine's line as far as this view. The machine takes the overdue views
+// first, and after that the first that would copy nothing, or else the first.
+fn waits(
+  heard: Hearsay,
+  now: Duration,
+  earlier: [Waiter],
+  view: ViewId,
+  later: [Waiter],
+) -> List<Offer> {
   var offers = List<Offer>()
   for id in heard.plan.machine_ids() {
     job = heard.machines[Int(id)].job else continue
     if heard.machines[Int(id)].is_silent or not heard.fits(id, view) { continue }
-    line = @lines.get(id) else Line {}
-    files = heard.needs(view).filter(asset => not (heard.needs(job) + line.files).has(asset))
-    offer = estimate(heard, id, files, free_in(heard, now, id) + line.takes)
-    if offer.bytes == 0 or not is_kept_off(heard, now, view, id) { offers.push(offer) }
+    var line = earlier.filter(waiter => waiter.machine == id)
+      + [Waiter { view, machine: id, takes: 0s }]
+      + later.filter(waiter => waiter.machine == id)
+    var files = heard.needs(job), wait = free_in(heard, now, id)
+    loop {
+      overdue = line.find_where(waiter => now >= heard.deadline(waiter.view))
+      ready = line.find_where(waiter => {
+        heard.needs(waiter.view).all(asset => files.has(asset) or heard.keeps(id, asset))
+      })
+
+      next = line.remove(overdue else ready else 0)
+      if next.view == view { break }
+      wait += next.takes
+      files += heard.needs(next.view)
+    }
+
+    offers.push(estimate(heard, id, heard.needs(view).filter(asset => not files.has(asset)), wait))
   }
 
   offers

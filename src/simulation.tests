@@ -799,6 +799,17 @@ test "a view starts when it was told, though busy machines have last copies" {
   expect waits > 150
 }
 
+test "a view starts when it was told, whichever views are queued with it" {
+  set_time_limit(120s)
+  var waits = 0
+  for seed in 0..300 { waits += expect_waits_are_true(random_office.backlog(seed)) }
+  expect waits > 1500
+}
+
+test "every rule holds when many views wait" (seed: u32) {
+  audit_run(random_office.backlog(seed), seed, true)
+}
+
 test "every rule holds when busy machines have last copies" (seed: u32) {
   audit_run(random_office.last_copies(seed), seed, false)
 }
