@@ -42,9 +42,13 @@ Moves and cleanings break none of these rules, whichever messages are lost, repe
   2. Ready views within their limits.
   3. The rest, which weigh waiting against copying.
 - A view doesn't wait for a machine that's expected after its limit. It copies at once.
-- A wait counts the views already waiting for that machine, and what the machine would still copy.
-  An earlier view that can use no idle machine counts where it would start soonest, if it's overdue
-  or needs no copy there.
+- A wait counts what the machine would still copy, and the queued views that should go there first. Overdue
+  views count first, and then those that would copy nothing there ahead of those that would copy, whichever
+  is listed first. A view that would copy nothing only after another's copy counts just behind that view.
+- A view that has had its turn counts on the machine that it's waiting for. If it can use no idle machine,
+  it counts where it would start soonest, but only if it's overdue or needs no copy there.
+- A view whose turn is still to come counts on one machine at most: of the busy ones where it would copy
+  nothing, the one where it would start soonest.
 - A view says once that it waits for a machine, and not whenever it expects a different one. It says so again
   only after the machine that it named has gone silent, or after it has been placed or has waited for
   something else.

@@ -55,6 +55,17 @@ and delays from `1ms`. The files may add up to 1000TB. [NOTES.md](NOTES.md) has 
 go by link speeds alone, and share a source's link evenly. With `delay=1s`, a copy that's put at 2m40s
 takes 8m. Waits and moves are chosen by these estimates.
 
+**A wait is a guess.** It counts the queued views that should get the machine first: the overdue ones, and
+then those that would copy nothing there ahead of those that would copy. It can't foresee:
+
+- a view that's submitted later, or that reaches its limit and so goes first
+- that a view which it counted will go elsewhere, or that one which fits no idle machine will copy there
+- the files that a view ahead will clear, or a copy that becomes the last one or stops being so
+- an outage, a cleaning or a move that's still to come
+
+A waiting view weighs its choice again whenever something changes, but it says only once that it waits. So
+it may start on another machine than the one that it named, and at another time.
+
 **When most messages are lost, views can clear each other's copies endlessly.** Sources then seem gone
 every few minutes, which frees a machine for another view. With `loss=75%`, two overdue views with long
 copies, and room for only one, may still be unfinished when `--until` stops the run.

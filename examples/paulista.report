@@ -1,6 +1,6 @@
 0:00:00  fachada goes to ipê: its files are already there
 0:00:00  jardim goes to jatobá: its files are already there
-0:00:00  saguão goes to peroba: copying 9.2 GB (1m14s) is no slower than waiting for jatobá (18m16s)
+0:00:00  saguão goes to peroba: copying 9.2 GB (1m14s) is no slower than waiting for ipê (25m)
 0:00:00  galeria waits for jatobá: it should start there in 6m, while copying 13.5 GB to cedro would take 18m
 0:06:00  jardim is done: jatobá finished it at 0:06:00
 0:06:00  galeria goes to jatobá: its files are already there

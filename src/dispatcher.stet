@@ -17,7 +17,7 @@ type Holdup = machine(MachineId) | file(Asset) | last_copy
 // `upcoming` has the views that aren't submitted yet, with the next one last. `open` has those that
 // are submitted and unfinished, oldest first. `demand` counts how many of both need each file.
 // `moved_off` pairs each view that has moved with each machine that it left. `fits` says, for each
-// view, which machines can hold its files.
+// view, which machines can hold its files. `users` lists, for each file, the views that name it.
 pub type Dispatcher {
   pub readonly plan: Office,
   pub readonly roster: Roster,
@@ -25,6 +25,7 @@ pub type Dispatcher {
   open: List<ViewId> = [],
   demand: Map<Asset, Int>,
   fits: List<List<Bool>>,
+  users: List<List<ViewId>>,
   holdups: Map<ViewId, Holdup> = Map(),
   moved_off: Set<(ViewId, MachineId)> = Set(),
   changed_orders: Set<MachineId> = Set(),
@@ -98,13 +99,16 @@ pub fn Dispatcher.new(plan: Office) -> Dispatcher {
   claim every at in 0..plan.views.size { result.is_unfinished(ViewId(at)) }
 
   upcoming = plan.view_ids().sorted_by(id => plan.view(id).submitted).reversed()
-  var demand = Map<Asset, Int>()
-  for view in plan.views {
-    for asset in view.needs { demand.increment(asset) }
+  var demand = Map<Asset, Int>(), users = List.filled(plan.file_names.size, List<ViewId>())
+  for at, view in plan.views {
+    for asset in view.needs {
+      demand.increment(asset)
+      users[asset.number].push(ViewId(at))
+    }
   }
 
   fits = plan.views.map(view => plan.machines.map(machine => machine.can_hold(view.needs)))
-  Dispatcher { plan, roster: Roster(plan), upcoming, demand, fits }
+  Dispatcher { plan, roster: Roster(plan), upcoming, demand, fits, users }
 }
 
 pub fn Dispatcher.unfinished(self) -> List<ViewId> { @open + @upcoming }
@@ -354,7 +358,7 @@ fn Dispatcher.place_waiting_views(edit self, now: Duration, edit out: Outbox) {
       invariant @roster.idle_are(idle) and @owes_only(now, equals[at..] + unready + later)
 
       if @is_ready(id, idle) {
-        @consider(id, edit idle, now, edit lines, edit out)
+        @consider(id, [], edit idle, now, edit lines, edit out)
       } else {
         unready.push(id)
       }
@@ -365,7 +369,7 @@ fn Dispatcher.place_waiting_views(edit self, now: Duration, edit out: Outbox) {
     for at, id in unready {
       invariant @roster.idle_are(idle) and @owes_only(now, unready[at..] + later)
 
-      @consider(id, edit idle, now, edit lines, edit out)
+      @consider(id, unready[at + 1..], edit idle, now, edit lines, edit out)
       if idle.is_empty() { return }
     }
   }
@@ -384,9 +388,11 @@ fn Dispatcher.is_ready(self, id: ViewId, idle: [MachineId]) -> Bool {
 }
 
 // Places the view on one of the `idle` machines and removes that from the list, or lets it wait.
+// `later` has the views that choose after it and could still go ahead of it on a busy machine.
 fn Dispatcher.consider(
   edit self,
   id: ViewId,
+  later: [ViewId],
   edit idle: List<MachineId>,
   now: Duration,
   edit lines: Lines,
@@ -408,7 +414,7 @@ fn Dispatcher.consider(
     return
   }
 
-  @line_up(now, edit lines)
+  @line_up(id, later, now, edit lines)
   costs = @costs(view, edit lines) else {
     asset = @roster.first_unreachable(view.needs) else panic("a file isn't within reach")
     if @note_holdup(id, :file(asset)) { out.record(:blocked(id, asset)) }
@@ -427,7 +433,7 @@ fn Dispatcher.consider(
   }
 
   idle_offers = candidates.map(machine => costs[Int(machine)].offer(machine, 0s))
-  busy_offers = @busy_offers(id, costs, now, edit lines)
+  busy_offers = @busy_offers(id, costs, later, now, edit lines)
   match placement.choose(idle_offers, busy_offers, view.deadline() - now) {
     :place(offer, reason) => {
       out.record(:placed(id, offer, reason))
@@ -436,7 +442,7 @@ fn Dispatcher.consider(
       lines.memo = Memo(@plan)
     }
     :wait(awaited, passed_over) => {
-      lines.join(view, awaited)
+      @join(view, awaited.machine, costs[Int(awaited.machine)], now, edit lines)
       if @note_holdup(id, :machine(awaited.machine)) {
         out.record(:waits(id, awaited, passed_over))
       }

@@ -67,7 +67,7 @@ fn Peer.may_clear(self, asset: Asset) -> Bool {
     or (@may_be_cleaned and not @machine.originals.has(asset))
 }
 
-fn Peer.will_lack(self, asset: Asset) -> Size {
+pub fn Peer.will_lack(self, asset: Asset) -> Size {
   if @may_clear(asset) { asset.size } else { @lacks(asset) }
 }
 
