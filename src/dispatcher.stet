@@ -340,7 +340,7 @@ fn Dispatcher.place_waiting_views(edit self, now: Duration, edit out: Outbox) {
   underway =
     Set.of(@roster.peers.filter_map(peer => if peer.is_present { peer.view() } else { none }))
   queue = @open.filter(id => not underway.has(id)).sorted_by(id => @urgency(id, now))
-  var lines = Lines { memo: Memo(@plan) }
+  var lines = Lines {}
   groups = queue.chunks_by(id => @urgency(id, now))
 
   // An overdue view that could be placed is always among those whose turn is still to come.
@@ -439,7 +439,7 @@ fn Dispatcher.consider(
       out.record(:placed(id, offer, reason))
       @assign(id, offer.machine, edit out)
       idle.retain(machine => machine != offer.machine)
-      lines.memo = Memo(@plan)
+      lines.memo = Memo {}
     }
     :wait(awaited, passed_over) => {
       @join(view, awaited.machine, costs[Int(awaited.machine)], now, edit lines)

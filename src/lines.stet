@@ -23,25 +23,22 @@ type Home { machine: MachineId, batch: Size }
 // files.
 type Prospects { homes: List<Home>, lacking: List<Size> }
 
-// What has been worked out since the last placement, for each file, view or machine.
+// What has been worked out since the last placement. `shortfalls` goes by a file's number, since
+// it's read for every file of every view.
 type Memo {
-  shortfalls: List<Shortfall?>,
-  prospects: List<Prospects?>,
-  free_in: List<Estimate?>,
+  shortfalls: List<Shortfall?> = [],
+  prospects: Map<ViewId, Prospects> = Map(),
+  free_in: Map<MachineId, Estimate> = Map(),
   guarded: Map<MachineId, Set<Asset>> = Map(),
-}
-
-fn Memo.new(plan: Office) -> Memo {
-  Memo {
-    shortfalls: List.filled(plan.file_names.size, none),
-    prospects: List.filled(plan.views.size, none),
-    free_in: List.filled(plan.machines.size, none),
-  }
 }
 
 // `unsorted` has the views that could use no idle machine, and haven't been put in a line yet. That
 // takes time, so it's left until another view needs an estimate.
-type Lines { by_machine: Map<MachineId, Line> = Map(), unsorted: List<ViewId> = [], memo: Memo }
+type Lines {
+  by_machine: Map<MachineId, Line> = Map(),
+  unsorted: List<ViewId> = [],
+  memo: Memo = Memo {},
+}
 
 fn Lines.of(edit self, id: MachineId, job: Job) -> edit Line {
   @by_machine.get_or_insert_by(id, () => Line {
@@ -70,7 +67,7 @@ fn Dispatcher.join(self, view: View, id: MachineId, cost: Cost, now: Duration, e
     // This copy may make other views ready there.
     bytes = peer.will_lack(asset)
     for user in @users[asset.number] {
-      edit prospects = lines.memo.prospects[Int(user)] else continue
+      edit prospects = lines.memo.prospects.get(user) else continue
       prospects.lacking[Int(id)] -= bytes
       if prospects.lacking[Int(id)] == 0 and @fits[Int(user)][Int(id)] {
         prospects.homes.push(Home { machine: id, batch })
@@ -100,6 +97,7 @@ fn Dispatcher.shortfall(self, asset: Asset, edit lines: Lines) -> Shortfall {
 // What each machine would copy for this view, or none if one of its files isn't within reach.
 fn Dispatcher.costs(self, view: View, edit lines: Lines) -> List<Cost>? {
   var totals = List.filled(@plan.machines.size, Cost {})
+  lines.memo.shortfalls.grow_to(@plan.file_names.size, none)
   for asset in view.needs {
     if lines.memo.shortfalls[asset.number] is none {
       lines.memo.shortfalls[asset.number] = @shortfall(asset, edit lines)
@@ -199,12 +197,11 @@ fn Dispatcher.spread(
   }
 
   for id in views {
-    if lines.memo.prospects[Int(id)] is none {
-      lines.memo.prospects[Int(id)] = @prospects(id, edit lines)
+    if not lines.memo.prospects.has(id) {
+      lines.memo.prospects[id] = @prospects(id, edit lines) else continue
     }
 
-    prospects = lines.memo.prospects[Int(id)] else continue
-    home = prospects.homes.min_by(home => {
+    home = lines.memo.prospects[id].homes.min_by(home => {
       (total_time(ends[Int(home.machine)][..home.batch + 1]), Int(home.machine))
     }) else continue
 
@@ -235,9 +232,7 @@ fn total_time(times: [Estimate]) -> Estimate {
 }
 
 fn Dispatcher.free_in(self, id: MachineId, now: Duration, edit lines: Lines) -> Estimate {
-  free_in = lines.memo.free_in[Int(id)] else @roster.free_in(id, now)
-  lines.memo.free_in[Int(id)] = free_in
-  free_in
+  lines.memo.free_in.get_or_insert_by(id, () => @roster.free_in(id, now))
 }
 
 // Whether the rule on last copies lets the view take this machine, which can hold its files.
