@@ -4,7 +4,7 @@ part lines
 
 import ./events { Outbox, Render, Withdrawal }
 import ./office { Asset, MachineId, Office, View, ViewId }
-import ./placement { Estimate, Move, Offer, Reason }
+import ./placement { Choice, Estimate, Move, Offer, Reason }
 import ./protocol { Job, Status }
 import ./roster { Roster }
 
@@ -424,6 +424,7 @@ fn Dispatcher.consider(
   // Clearing a file's last copy strands other views, so only an overdue view with no choice does
   // it.
   harmless = candidates.filter(machine => @spares_last_copies(machine, view, now, edit lines))
+  prove every machine in harmless { idle.has(machine) }
   if not harmless.is_empty() {
     candidates = harmless
   } else if now < view.deadline() {
@@ -432,12 +433,12 @@ fn Dispatcher.consider(
     return
   }
 
-  idle_offers = candidates.map(machine => costs[Int(machine)].offer(machine, 0s))
-  busy_offers = @busy_offers(id, costs, later, now, edit lines)
-  match placement.choose(idle_offers, busy_offers, view.deadline() - now) {
+  match @weigh(id, candidates, costs, later, now, edit lines) {
     :place(offer, reason) => {
+      prove idle.has(offer.machine)
       out.record(:placed(id, offer, reason))
       @assign(id, offer.machine, edit out)
+      prove @roster.is_underway(id)
       idle.retain(machine => machine != offer.machine)
       lines.memo = Memo {}
     }
@@ -449,6 +450,24 @@ fn Dispatcher.consider(
     }
     :no_idle_machine => panic("there's a candidate")
   }
+}
+
+// Chooses between copying to one of the idle `candidates` and waiting for a busy machine.
+fn Dispatcher.weigh(
+  self,
+  id: ViewId,
+  candidates: [MachineId],
+  costs: [Cost],
+  later: [ViewId],
+  now: Duration,
+  edit lines: Lines,
+) -> Choice {
+  claim if result is :place(offer, _) { candidates.has(offer.machine) }
+  claim if result is :wait(_, _) { now < @limit_of(id) }
+
+  idle_offers = candidates.map(machine => costs[Int(machine)].offer(machine, 0s))
+  busy_offers = @busy_offers(id, costs, later, now, edit lines)
+  placement.choose(idle_offers, busy_offers, @plan.view(id).deadline() - now)
 }
 
 fn Dispatcher.is_wanted(self, asset: Asset) -> Bool { @demand[asset] > 0 }
