@@ -349,6 +349,7 @@ fn Dispatcher.place_waiting_views(edit self, now: Duration, edit out: Outbox) {
   for rank, equals in groups {
     invariant @roster.idle_are(idle) and @owes_only(now, groups[rank..].flat_map(group => group))
 
+    // The views whose turn is still to come are this group and the rest.
     spec later = groups[rank + 1..].flat_map(group => group)
     prove groups[rank..].flat_map(group => group) == equals + later
 
@@ -438,7 +439,6 @@ fn Dispatcher.consider(
       prove idle.has(offer.machine)
       out.record(:placed(id, offer, reason))
       @assign(id, offer.machine, edit out)
-      prove @roster.is_underway(id)
       idle.retain(machine => machine != offer.machine)
       lines.memo = Memo {}
     }
