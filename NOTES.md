@@ -1,13 +1,7 @@
 # Notes
 
 ## Open questions
-- **Should a cleaning come back for the files of a view that was rendering?** The ticket on cleanings
-  clears every copy, but rule 2 outranks it, so a cleaning leaves those files and doesn't count them.
-  They stay until the next cleaning, or until a view needs the room. The alternative is to clear them
-  when the render ends.
-- **Should a cleaning spare a view that's still copying?** It doesn't, since the ticket clears partial
-  copies too, and rule 2 covers only a view that has started. So that view copies its files again, and
-  never finishes if one of them was the last. The alternative is to spare them as a render's are.
+None.
 
 ## Rules that must always hold
 1. A view starts only with every exact file version that it named, whole.
@@ -124,11 +118,15 @@ Moves and cleanings break none of these rules, whichever messages are lost, repe
   is cleaned too, but one that's switched off misses that cleaning for good.
 - At one instant, outages begin and end first, then come cleanings in listed order, and then everything
   else. So a render that ends at that instant still keeps its files. Two lines alike are two cleanings.
-- A view that's still copying stays on the machine, and copies its files again from the start. A finished
-  image is kept, though its files aren't.
+- A cleaning leaves the files of a view that's rendering, doesn't count them, and doesn't come back for them.
+  They stay until the next cleaning, or until a view needs the room.
+- A cleaning doesn't spare a view that's still copying. That view stays on the machine and copies its files
+  again from the start, so it never finishes if one of them was the last. A finished image is kept, though its
+  files aren't.
 - A cleaning sends no message, but the dispatcher knows its time. From then until it hears a status that
   was sent afterwards, it counts on none of that machine's copies, even if the machine was rendering or off.
-  They're still within reach meanwhile, so rule 3 applies. No estimate looks ahead to a cleaning.
+  They may still be there, so they're within reach for rule 3, and the rule on last copies still guards them.
+  No estimate looks ahead to a cleaning.
 - A status tells of more than a copy's progress if a copy has gone or shrunk, or if it's the first since a
   cleaning and the dispatcher has looked over its queue while it doubted that machine's copies.
 - The run doesn't wait for a cleaning, and one that's due after the end prints nothing.
