@@ -102,8 +102,9 @@ status that was sent afterwards.
 The dispatcher (src/dispatcher.stet) and each workstation (src/workstation.stet) share a clock, and
 otherwise only messages (src/protocol.stet). A workstation sends its status every two seconds, and
 the dispatcher repeats its order until a status shows that it arrived. Workstations fetch files from
-each other piece by piece, and ask again for what's lost. src/placement.stet chooses between waiting
-and copying, and src/simulation.stet runs the nodes on src/network.stet.
+each other piece by piece, and ask again for what's lost. src/lines.stet estimates each wait,
+src/placement.stet chooses between waiting and copying, and src/simulation.stet runs the nodes on
+src/network.stet.
 
 ## What's proved
 
@@ -132,6 +133,8 @@ them right is only tested.
 - Given the estimates, a view chooses to wait rather than copy only if a busy machine should be free within
   its limit, and it should start sooner there. Otherwise it chooses the idle machine with the shortest
   copy, for a reason that's true of those estimates.
+- The source that's chosen for a file is a machine that's expected to keep it, if any within reach is. That
+  estimates and transfers then use that source is only tested.
 - A view moves only in an office with a `moves` line, and only to an idle machine where its estimated copy
   is shorter by `saving` or more. The machine that it leaves is idle at once.
 - A view never moves while its machine is heard to be rendering it, or to a machine that it has moved off.
@@ -147,7 +150,8 @@ arrive is counted as lost, though for pieces of files that's only tested.
   its records follow the statuses and silences. That includes freeing a machine that comes back without
   its view, foreseeing which copies an order will clear, and counting only on copies that are really
   there, whatever has been cleaned. So "its files are already there" is tested against the real disks.
-- The estimates, which machines a view weighs, and that the dispatcher follows the choice between them.
+- The estimates, which views a wait counts, which machines a view weighs, and that the dispatcher follows the
+  choice between them. That includes leaving out a busy machine that has to keep a last copy.
 - The order in which views choose, and so that none copies onto a machine that a queued view is ready
   to use, unless it's longer overdue.
 - That only an overdue view is sent to clear the last known copy of a file that another view needs.
@@ -155,7 +159,7 @@ arrive is counted as lost, though for pieces of files that's only tested.
   known copy of a file that another view needs. Also that each machine gets one order for a move.
 - That each cleaning happens at its time and in its order, or is missed by a machine that's off, and that a
   view then copies what it needs again.
-- The reasons for waiting and for taking a view off a machine.
+- The reasons for waiting and for taking a view off a machine, and that a wait is said only once.
 - That every view finishes if its files and a machine with room are left, despite lost messages, outages
   and cleanings, and that the run doesn't end while one still could. Heavy loss can defeat this, as the
   warning above says, and with copies that take hours, `loss=45%` is enough.
@@ -164,13 +168,17 @@ arrive is counted as lost, though for pieces of files that's only tested.
 Beside examples, the tests run random offices past an auditor (src/audit.tests) that calls none of the
 nodes' code. It follows every message and disk, works out each estimate, reason, move and cleaning
 again, and compares the printed table with its own account. The bytes "sent" are only held between
-bounds there. In the lossiest offices with moves or cleanings, it mends the network after 12 hours. A
-script runs an office of 50 machines and 2,000 views, plain, with moves and with cleanings too, which
-takes a few seconds each time, and one with the largest files and speeds. A run's time grows with the
-square of the files in a view: 20 views that each need 1,000 files take 2 seconds, and with 4,000 files
-they take about 50.
+bounds there. In the lossiest offices with moves or cleanings, it mends the network after 12 hours. Other
+random offices hold few surprises, and there each view has to start within seconds of when it was told.
+
+A script runs an office of 50 machines and 2,000 views, plain, with moves and with cleanings too, which
+takes a few seconds each time, and one with the largest files and speeds. Another runs 150 views of 200
+files beside unused slow machines, which takes a few seconds too. A run's time grows with the square of
+the files in a view: 20 views that each need 1,000 files take 2 seconds, and with 4,000 files they take
+about 50. It's far longer if many machines copy that many files at once.
 
 ## What's checked at run time
 
 That an order's files fit on the workstation's disk, that a file is within reach when its source is
-chosen, and that no count or sum overflows. If one of these failed, the program would stop.
+chosen, that it's really out of reach when a view is said to wait for it, and that no count or sum
+overflows. If one of these failed, the program would stop.

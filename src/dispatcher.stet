@@ -48,6 +48,7 @@ pub type Dispatcher {
   claim every at, peer in @roster.peers {
     Int(peer.id) == at and identical(peer.machine, @plan.machines[at])
   }
+  // `fits` is never out of date.
   claim @fits.size == @plan.views.size and every at, view in @plan.views {
     @fits[at] == @plan.machines.map(machine => machine.has_room_for(view.needs))
   }

@@ -103,7 +103,8 @@ pub fn shortage(seed: Int) -> Text {
 }
 
 // Writes the file for an office whose small disks are busy, and may have the last copies of old
-// files, when `roof` weighs them against a slow machine. Nothing that happens later is a surprise.
+// files, when `roof` weighs them against a slow machine. Nothing that happens later delays it. In a
+// rare office, such as seed 1016's, a copy stops being the last one and it starts sooner.
 pub fn last_copies(seed: Int) -> Text {
   var rng = random.new(seed), text = ""
   for number in 0..3 {
