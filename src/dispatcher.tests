@@ -24,15 +24,18 @@ fn Dispatcher.woken(edit self, now: Duration) -> Outbox {
   out
 }
 
+// Statuses are numbered by their times, from 1, as the dispatcher would ignore a 0.
 fn Dispatcher.hear(
   edit self,
   now: Duration,
   from: MachineId,
   order_number: Int,
   work: Work,
+  whole_copies: [Asset] = [],
 ) -> Outbox {
   var out = Outbox {}
-  status = Status { number: now.ms(), sent_at: now, order_number, work, copies: Map() }
+  copies = Map.of(whole_copies, asset => (asset, Size(asset.size)))
+  status = Status { number: now.ms() + 1, sent_at: now, order_number, work, copies }
   @receive(now, from, status, edit out)
   out
 }
@@ -110,14 +113,8 @@ test "a copy that a machine was sent to clear doesn't make a view ready" {
     view d needs=tower@1 takes=1m limit=0s at=2s
     """))
 
-  var out = Outbox {}
-  copies = Map.of(dispatcher.plan.views[0].needs, tower => (tower, Size(tower.size)))
-  dispatcher.receive(
-    0s,
-    spare,
-    Status { number: 1, sent_at: 0s, order_number: 0, work: :idle, copies },
-    edit out,
-  )
+  tower = dispatcher.plan.views[0].needs[0]
+  _ = dispatcher.hear(0s, spare, 0, :idle, whole_copies: [tower])
   _ = dispatcher.woken(1s)
   expect dispatcher.jobs() == [0, 2, 1]
   _ = dispatcher.hear(2s, MachineId(2), 0, :finished(ViewId(2), 0s))
@@ -201,10 +198,8 @@ test "a view doesn't move back to a machine that it has moved off" {
   _ = dispatcher.hear(1s, third, 1, :finished(ViewId(2), 0s))
   expect dispatcher.jobs() == [0, none, 1]
 
-  var out = Outbox {}
-  copies = Map.of(dispatcher.plan.views[1].needs, tower => (tower, Size(tower.size)))
-  status = Status { number: 1, sent_at: 2s, order_number: 2, work: :idle, copies }
-  dispatcher.receive(2s, spare, status, edit out)
+  tower = dispatcher.plan.views[1].needs[0]
+  _ = dispatcher.hear(2s, spare, 2, :idle, whole_copies: [tower])
   expect dispatcher.jobs() == [0, none, 1]
 }
 

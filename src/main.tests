@@ -14,6 +14,21 @@ fn with_tool(scene: fn()) {
   scenarios.run(main, autostart: false, files: [("office", small_office)], scene)
 }
 
+// Runs the command on an office, which is both its standard input and the file `office`.
+fn expect_result(input: Str, arguments: Str, expected: CommandResult) {
+  scenarios.run(main, autostart: false, files: [("office", input)], () => {
+    expect run_command(arguments, input: input) == expected
+  })
+}
+
+pub fn expect_report(input: Str, stdout: Str, arguments: Str = "-", exit_code: Int = 0) {
+  expect_result(input, arguments, CommandResult { exit_code, stdout })
+}
+
+pub fn expect_refusal(input: Str, stderr: Str) {
+  expect_result(input, "-", CommandResult { exit_code: 2, stderr })
+}
+
 test "the report gives each reason, finish time and count of bytes" with scenarios {
   expected = """
     0:00:00  a goes to home: its files are already there
@@ -114,12 +129,6 @@ const two_projects = """
   machine ipe disk=90GB link=100Mbps has=torre@1
   machine cedro disk=90GB link=100Mbps has=museu@1
   """
-
-fn expect_report(input: Str, stdout: Str) {
-  with_tool(() => {
-    expect run_command("-", input: input) == CommandResult { stdout }
-  })
-}
 
 test "a view doesn't copy onto the machine that a later view is ready to use" with scenarios {
   input = """
@@ -635,10 +644,7 @@ test "a saving of 0s is refused" with scenarios {
     moves saving=0s
     """
 
-  stderr = "renders: line 6: expected a saving from 1s to 365d, but found 0s\n"
-  with_tool(() => {
-    expect run_command("-", input: input) == CommandResult { exit_code: 2, stderr }
-  })
+  expect_refusal(input, "renders: line 6: expected a saving from 1s to 365d, but found 0s\n")
 }
 
 test "a view stays on the machine that has the last copy of one of its files" with scenarios {
@@ -695,10 +701,7 @@ test "a cleaning of a machine that's listed later is refused" with scenarios {
     machine cedro disk=10GB link=100Mbps
     """
 
-  stderr = "renders: line 4: no earlier line lists the machine cedro\n"
-  with_tool(() => {
-    expect run_command("-", input: input) == CommandResult { exit_code: 2, stderr }
-  })
+  expect_refusal(input, "renders: line 4: no earlier line lists the machine cedro\n")
 }
 
 test "a cleaning clears a copy, and a later view copies it again" with scenarios {
@@ -743,9 +746,7 @@ test "a cleaning clears a copy, and a later view copies it again" with scenarios
 
     """
 
-  with_tool(() => {
-    expect run_command("- -v", input: input) == CommandResult { stdout: expected }
-  })
+  expect_report(input, expected, arguments: "- -v")
 }
 
 test "a machine that's switched off at that instant misses its cleaning" with scenarios {
@@ -937,9 +938,7 @@ test "a cleaning clears even a file's last copy" with scenarios {
 
     """
 
-  with_tool(() => {
-    expect run_command("-", input: input) == CommandResult { exit_code: 1, stdout: expected }
-  })
+  expect_report(input, expected, exit_code: 1)
 }
 
 test "a view doesn't count on a source that has just been sent to clear its file" with scenarios {
