@@ -1,4 +1,5 @@
-// These tests run the real main on a simulated machine.
+// Tests of the command itself, which run the real main on a simulated machine. The tests in
+// reports/ run it in the same way, with a file for each subject.
 import server/scenarios { CommandResult, run_command }
 
 const small_office = """
@@ -121,4 +122,99 @@ test "--seed chooses what the network does, and is 1 by default" with scenarios 
     other = run_command("- --seed 2", input: example)
     expect other.exit_code == 0 and other.stdout != example_report.utf8_lossy()
   })
+}
+
+test "only a file's exact version will do, and only a disk with room for it" with scenarios {
+  input = """
+    # Only cedro has the newer tower, and no machine has the newest.
+    file torre@7 size=1GB
+    file torre@8 size=1GB
+    file torre@9 size=1GB
+    file city@1 size=20GB
+    machine ipe disk=10GB link=100Mbps has=torre@7
+    machine cedro disk=10GB link=100Mbps has=torre@8
+    view hall needs=torre@8 takes=10m1s limit=1h
+    view roof needs=torre@8 takes=61s limit=1h  # torre@7 won't do
+    view draft needs=torre@9 takes=1m limit=1h
+    view aerial needs=city@1 takes=1m limit=1h
+    """
+
+  expected = """
+    0:00:00  hall goes to cedro: its files are already there
+    0:00:00  roof goes to ipe: copying 1 GB (1m20s) is no slower than waiting for cedro (10m1s)
+    0:02:21  roof is done: ipe finished it at 0:02:21
+    0:02:21  draft waits for torre@9: no machine within reach has it
+    0:10:01  hall is done: cedro finished it at 0:10:01
+
+    View    Machine  Started  Finished   Bytes copied
+    hall    cedro    0:00:00   0:10:01              0
+    roof    ipe      0:01:20   0:02:21  1,000,000,000
+    draft   -              -         -              0
+    aerial  -              -         -              0
+
+    draft didn't finish: no remaining machine has torre@9.
+    aerial didn't finish: no machine has room for its files.
+    Finished 2 of 4 views by 0:10:01.
+    Copied 1,000,000,000 bytes (1 GB), and sent 1 GB to do so.
+    The network lost 0 of 773 messages.
+
+    """
+
+  expect_report(input, expected, exit_code: 1)
+}
+
+test "--until stops the run, even during a render" with scenarios {
+  input = """
+    file torre@1 size=1GB
+    machine ipe disk=10GB link=100Mbps has=torre@1
+    view hall needs=torre@1 takes=61s limit=1h
+    view roof needs=torre@1 takes=10m limit=1h
+    """
+
+  expected = """
+    0:00:00  hall goes to ipe: its files are already there
+    0:01:01  hall is done: ipe finished it at 0:01:01
+    0:01:01  roof goes to ipe: its files are already there
+
+    View  Machine  Started  Finished  Bytes copied
+    hall  ipe      0:00:00   0:01:01             0
+    roof  -              -         -             0
+
+    roof didn't finish: the run was stopped at 0:05:00.
+    Finished 1 of 2 views by 0:01:01.
+    Copied 0 bytes (0 B), and sent 0 B to do so.
+    The network lost 0 of 156 messages.
+
+    """
+
+  expect_report(input, expected, arguments: "- --until 5m", exit_code: 1)
+}
+
+test "a given seed always gives the same report" with scenarios {
+  input = """
+    file torre@1 size=1GB
+    machine ipe disk=10GB link=100Mbps has=torre@1
+    machine cedro disk=10GB link=100Mbps
+    view hall needs=torre@1 takes=5m1s limit=0s
+    view roof needs=torre@1 takes=61s limit=0s
+    network loss=20% duplicates=10% delay=1ms..50ms
+    """
+
+  expected = """
+    0:00:00  hall goes to ipe: its files are already there
+    0:00:00  roof goes to cedro: its waiting limit has passed, so it accepts copying 1 GB (1m20s)
+    0:03:21  roof is done: cedro finished it at 0:03:21
+    0:05:01  hall is done: ipe finished it at 0:05:01
+
+    View  Machine  Started  Finished   Bytes copied
+    hall  ipe      0:00:00   0:05:01              0
+    roof  cedro    0:02:20   0:03:21  1,000,000,000
+
+    Finished 2 of 2 views by 0:05:01.
+    Copied 1,000,000,000 bytes (1 GB), and sent 1.25 GB to do so.
+    The network lost 93 of 535 messages.
+
+    """
+
+  expect_report(input, expected, arguments: "office --seed 2")
 }

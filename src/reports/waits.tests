@@ -259,3 +259,49 @@ test "a view waits for a machine whose last copy only its own view needs" with s
 
   expect_report(input, expected)
 }
+
+test "a view is held back from a machine whose last copy another view needs" with scenarios {
+  input = """
+    file torre@1 size=1GB
+    file museu@1 size=1GB
+    machine old disk=1GB link=100Mbps has=torre@1
+    machine store disk=1GB link=100Mbps has=museu@1
+    machine cedro disk=1GB link=100Mbps
+    view one needs=torre@1 takes=61s limit=0s
+    view long needs=museu@1 takes=20m1s limit=0s
+    view two needs=torre@1 takes=61s limit=0s
+    view garden needs=museu@1 takes=61s limit=1h at=5m
+    view hall needs=torre@1 takes=61s limit=1h at=10m
+    off old at=3m1s
+    """
+
+  expected = """
+    0:00:00  one goes to old: its files are already there
+    0:00:00  long goes to store: its files are already there
+    0:00:00  two goes to cedro: its waiting limit has passed, so it accepts copying 1 GB (1m20s)
+    0:01:01  one is done: old finished it at 0:01:01
+    0:02:21  two is done: cedro finished it at 0:02:21
+    0:03:01  (old is switched off)
+    0:03:19  old has gone silent
+    0:05:00  garden waits: cedro would have to clear the last copy within reach of a file that another view needs
+    0:10:00  hall goes to cedro: its files are already there
+    0:11:01  hall is done: cedro finished it at 0:11:01
+    0:11:01  garden goes to cedro: copying 1 GB (1m20s) is no slower than waiting for store (9m)
+    0:13:22  garden is done: cedro finished it at 0:13:22
+    0:20:01  long is done: store finished it at 0:20:01
+
+    View    Machine  Started  Finished   Bytes copied
+    one     old      0:00:00   0:01:01              0
+    long    store    0:00:00   0:20:01              0
+    two     cedro    0:01:20   0:02:21  1,000,000,000
+    garden  cedro    0:12:21   0:13:22  1,000,000,000
+    hall    cedro    0:10:00   0:11:01              0
+
+    Finished 5 of 5 views by 0:20:01.
+    Copied 2,000,000,000 bytes (2 GB), and sent 2 GB to do so.
+    The network lost 0 of 1,637 messages.
+
+    """
+
+  expect_report(input, expected)
+}
