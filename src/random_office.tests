@@ -1,10 +1,59 @@
 // Offices for the auditor to check, each drawn from a seed.
-import random
+import random { Rng }
+import ./simulation { Reliability }
+
+// The last two columns say which kinds are also tried with moves added, and with cleanings. A seed
+// picks one of those by its position, so the order of the rows matters.
+pub table Kind  | reliability: Reliability | gets_moves: Bool | gets_cleanings: Bool {
+  crowded       | :reliable                | false            | true
+  lossy_crowded | :unreliable              | true             | true
+  byte_sized    | :unreliable              | false            | true
+  evening       | :reliable                | true             | false
+  shortage      | :unreliable              | true             | true
+  churn         | :unreliable              | false            | true
+  slow_churn    | :mended                  | true             | false
+  last_minute   | :unreliable              | false            | true
+  uneven        | :reliable                | false            | true
+  lossy_uneven  | :mended                  | false            | true
+  backlog       | :reliable                | false            | false
+  last_copies   | :unreliable              | false            | false
+}
+
+// Writes the file for an office of this kind.
+pub fn Kind.draw(self, seed: Int) -> Text {
+  var rng = random.new(seed)
+  match self {
+    :crowded => crowded(edit rng)
+    :lossy_crowded => lossy_crowded(edit rng)
+    :byte_sized => lossy_crowded(edit rng).replace("MB", "B")
+    :evening => evening(edit rng)
+    :shortage => shortage(edit rng)
+    :churn => churn(edit rng)
+    :slow_churn => churn(edit rng).replace("80Mbps", "8Mbps")  // So that moves save a second.
+    :last_minute => last_minute(edit rng)
+    :uneven => with_moves(uneven(edit rng), seed)
+    :lossy_uneven => with_moves(lossy_uneven(edit rng), seed)
+    :backlog => backlog(edit rng)
+    :last_copies => last_copies(edit rng)
+  }
+}
+
+pub fn draw_with_moves(seed: Int) -> Text {
+  kinds = Kind.all.filter(kind => kind.gets_moves)
+
+  // `seed % 3` picks the saving.
+  with_moves(kinds[seed / 3 % kinds.size].draw(seed), seed)
+}
+
+pub fn draw_with_cleanings(seed: Int) -> Text {
+  kinds = Kind.all.filter(kind => kind.gets_cleanings)
+  with_cleanings(kinds[seed % kinds.size].draw(seed), seed)
+}
 
 // Writes the file for a small, crowded office: its disks are tight, and its files have two
 // versions.
-pub fn crowded(seed: Int, is_reliable: Bool) -> Text {
-  var rng = random.new(seed), text = "", files = List<(Text, Int)>()
+fn crowded(edit rng: Rng) -> Text {
+  var text = "", files = List<(Text, Int)>()
   for number in 0..rng.between(1, 8) {
     (name, size) = ("f{number / 2}@{number % 2}", rng.between(1, 40))
     text.add("file {name} size={size}MB\n")
@@ -33,23 +82,21 @@ pub fn crowded(seed: Int, is_reliable: Bool) -> Text {
     text.add("view v{number} needs={needs} {times}\n")
   }
 
-  if is_reliable { return text }
+  text
+}
+
+fn lossy_crowded(edit rng: Rng) -> Text {
+  var text = crowded(edit rng)
   text.add(
     "network loss={rng.below(70)}% duplicates={rng.below(50)}% delay=1ms..{1 << rng.below(14)}ms\n"
   )
-  for _ in 0..rng.below(6) {
-    kind = if rng.chance(0.5) { "off" } else { "unplug" }
-    length: Text = if rng.chance(0.85) { "for={1 << rng.below(9)}s" } else { "" }
-    text.add("{kind} m{rng.below(machines)} at={rng.below(240)}s {length}\n")
-  }
-
-  text
+  with_outages(text, edit rng, begin_within: 240s, chance_of_return: 0.85, max_doublings: 8)
 }
 
 // Writes the file for an evening's views, listed project by project. Each machine starts with the
 // models of up to two projects, and many views reach their limits at the same moment.
-pub fn evening(seed: Int) -> Text {
-  var rng = random.new(seed), text = ""
+fn evening(edit rng: Rng) -> Text {
+  var text = ""
   projects = List.filled_by(4, number => "p{number}@1")
   for project in projects { text.add("file {project} size={rng.between(10, 90)}MB\n") }
   for number in 0..10 {
@@ -69,8 +116,8 @@ pub fn evening(seed: Int) -> Text {
 
 // Writes the file for an office where old files spread to small disks, and their originals are then
 // lost. Views of new files compete for those disks before the old ones are wanted again.
-pub fn shortage(seed: Int) -> Text {
-  var rng = random.new(seed), text = ""
+fn shortage(edit rng: Rng) -> Text {
+  var text = ""
   for number in 0..2 {
     for age in ["old", "new"] {
       text.add("file {age}@{number} size={rng.between(10, 20)}MB\n")
@@ -105,8 +152,8 @@ pub fn shortage(seed: Int) -> Text {
 // Writes the file for an office whose small disks are busy, and may have the last copies of old
 // files, when `roof` weighs them against a slow machine. Nothing that happens later delays it. In a
 // rare office, such as seed 1016's, a copy stops being the last one and it starts sooner.
-pub fn last_copies(seed: Int) -> Text {
-  var rng = random.new(seed), text = ""
+fn last_copies(edit rng: Rng) -> Text {
+  var text = ""
   for number in 0..3 {
     text.add("file old@{number} size={rng.between(1, 2) * 10}MB\n")
   }
@@ -144,8 +191,8 @@ pub fn last_copies(seed: Int) -> Text {
 // Writes the file for an office whose views all wait, in no useful order, beside a laptop. No
 // project is worth copying, and only `m0` has room for the textures that some views need. Nothing
 // that happens later is a surprise.
-pub fn backlog(seed: Int) -> Text {
-  var rng = random.new(seed), text = ""
+fn backlog(edit rng: Rng) -> Text {
+  var text = ""
   (projects, textures) = (["p0@1", "p1@1", "p2@1"], ["t0@1", "t1@1", "t2@1"])
   for project in projects { text.add("file {project} size=100GB\n") }
   for texture in textures { text.add("file {texture} size={rng.between(1, 9) * 10}MB\n") }
@@ -172,8 +219,8 @@ pub fn backlog(seed: Int) -> Text {
 
 // Writes the file for an office that loses most of its messages. Its sources are busy and often
 // seem gone, so its small disks are given one view after another before they're heard from.
-pub fn churn(seed: Int) -> Text {
-  var rng = random.new(seed), text = ""
+fn churn(edit rng: Rng) -> Text {
+  var text = ""
   for number in 0..3 {
     size = rng.between(1, 3)
     text.add("file f{number}@1 size={size}MB\n")
@@ -196,8 +243,7 @@ pub fn churn(seed: Int) -> Text {
 
 // Writes the file for an office whose originals are lost as overdue views clear their last copies.
 // Its messages are slow, so many are still on their way when the disks run out of files.
-pub fn last_minute(seed: Int) -> Text {
-  var rng = random.new(seed)
+fn last_minute(edit rng: Rng) -> Text {
   """
     file old@1 size=1MB
     file new@1 size=1MB
@@ -217,13 +263,10 @@ pub fn last_minute(seed: Int) -> Text {
     """
 }
 
-// Adds a line that lets the office's views move.
-pub fn with_moves(text: Str, seed: Int) -> Text { "{text}\nmoves saving={1 << (seed % 3)}s\n" }
-
 // Writes the file for an office whose views are sent to slow machines while the fast ones are
 // briefly busy. It has few sizes and speeds, so that savings tie, and its disks are tight.
-pub fn uneven(seed: Int, is_reliable: Bool) -> Text {
-  var rng = random.new(seed), text = ""
+fn uneven(edit rng: Rng) -> Text {
+  var text = ""
   files = List.filled_by(rng.between(1, 4), number => "f{number}@1")
   for file in files { text.add("file {file} size={rng.between(1, 2) * 8}MB\n") }
   machines = rng.between(3, 7)
@@ -239,31 +282,59 @@ pub fn uneven(seed: Int, is_reliable: Bool) -> Text {
     text.add("view v{number} needs={needs} {times}\n")
   }
 
-  if not is_reliable {
-    delay = "1ms..{1 << rng.below(14)}ms"
-    text.add("network loss={rng.below(85)}% duplicates={rng.below(50)}% delay={delay}\n")
-    for _ in 0..rng.below(6) {
-      kind = if rng.chance(0.5) { "off" } else { "unplug" }
-      length: Text = if rng.chance(0.8) { "for={1 << rng.below(8)}s" } else { "" }
-      text.add("{kind} m{rng.below(machines)} at={rng.below(120)}s {length}\n")
+  text
+}
+
+fn lossy_uneven(edit rng: Rng) -> Text {
+  var text = uneven(edit rng)
+  delay = "1ms..{1 << rng.below(14)}ms"
+  text.add("network loss={rng.below(85)}% duplicates={rng.below(50)}% delay={delay}\n")
+  with_outages(text, edit rng, begin_within: 120s, chance_of_return: 0.8, max_doublings: 7)
+}
+
+// Adds up to five outages. One that ends lasts a second, doubled up to `max_doublings` times.
+fn with_outages(
+  text: Str,
+  edit rng: Rng,
+  begin_within: Duration,
+  chance_of_return: F64,
+  max_doublings: Int,
+) -> Text {
+  var lines = "{text}"
+  names = machine_names(text)
+  for _ in 0..rng.below(6) {
+    kind = if rng.chance(0.5) { "off" } else { "unplug" }
+    length: Text = if rng.chance(chance_of_return) {
+      "for={1 << rng.below(max_doublings + 1)}s"
+    } else {
+      ""
     }
+
+    name = names[rng.below(names.size)]
+    lines.add("{kind} {name} at={rng.below(begin_within.seconds())}s {length}\n")
   }
 
-  with_moves(text, seed)
+  lines
 }
+
+// Adds a line that lets the office's views move.
+fn with_moves(text: Str, seed: Int) -> Text { "{text}\nmoves saving={1 << (seed % 3)}s\n" }
 
 // Adds cleanings of the office's machines, in no order. Some share an instant with each other or
 // with an outage or a submission, and the rest can fall at any point in a copy.
-pub fn with_cleanings(text: Str, seed: Int) -> Text {
+fn with_cleanings(text: Str, seed: Int) -> Text {
   var rng = random.new(seed + 1), lines = "{text}\n"
-  names = text.lines()
-    .filter(line => line.starts_with("machine "))
-    .map(line => { line.words().get(1) else panic("a machine has a name") })
-
+  names = machine_names(text)
   for _ in 0..rng.between(1, 30) {
     unit = [1, 1000, 10_000][rng.below(3)]
     lines.add("clean {names[rng.below(names.size)]} at={rng.below(240_000 / unit) * unit}ms\n")
   }
 
   lines
+}
+
+fn machine_names(text: Str) -> List<Str> {
+  text.lines()
+    .filter(line => line.starts_with("machine "))
+    .map(line => { line.words().get(1) else panic("a machine has a name") })
 }
