@@ -189,10 +189,10 @@ pub fn Dispatcher.receive(
   peer.heard_at = now
   peer.status = status
   order_number = peer.order.number
-  if status.order_number == order_number { peer.spared = none }
+  if status.order_number == order_number { peer.survives_orders = none }
 
   // If the last review doubted its copies for a cleaning, even that it still has them is news.
-  if is_news or (peer.may_be_cleaned and not peer.is_cleaned_unheard(now)) {
+  if is_news or peer.has_settled_doubt(now) {
     if status.work is :finished(view, started) { @finish(view, from, started, edit out) }
     if status.work is :idle and status.order_number == order_number {
       @withdraw(from, :restart, edit out)

@@ -5,11 +5,8 @@ import ./placement { Estimate, Offer }
 import ./protocol { Job, Order, Status, Transfer }
 import ./units { BytesPerSecond }
 
-// `status` is the newest one that has arrived, and `order` is what the machine should be doing.
-// While it has views that it hasn't confirmed, `spared` has the files that are sure to survive them
-// all. The rest count as lost until a status shows the newest order, and so what it really kept.
-// `cleanings` has the times of its cleanings, in order. While it `may_be_cleaned`, all of its
-// copies count as lost.
+// `status` is the newest one that has arrived, `order` is what the machine should be doing, and
+// `cleanings` has the times of its cleanings, in order.
 pub data Peer {
   id: MachineId,
   machine: Machine,
@@ -17,9 +14,13 @@ pub data Peer {
   heard_at: Duration = 0s,
   status: Status = Status { number: 0, sent_at: 0s, order_number: 0, work: :idle, copies: Map() },
   order: Order = Order {},
-  spared: Set<Asset>? = none,
+  // While it has views that it hasn't confirmed, these are the files that are sure to survive them
+  // all. The rest count as lost until a status shows the newest order, and so what it really kept.
+  survives_orders: Set<Asset>? = none,
   cleanings: List<Duration> = [],
-  may_be_cleaned: Bool = false,
+  // What `is_cleaned_unheard` said as the latest review began. If it's true, all of the machine's
+  // copies count as lost. Between reviews, neither a status nor a cleaning changes it.
+  was_cleaned_unheard_at_review: Bool = false,
 }
 
 pub fn Peer.view(self) -> ViewId? { @order.job?.view }
@@ -37,8 +38,9 @@ pub spec fn Peer.is_known_to_have(self, asset: Asset) -> Bool {
 
 // Whether it was heard to have the whole file, and no order or cleaning can have cleared it since.
 spec fn Peer.still_has(self, asset: Asset) -> Bool {
-  (@machine.originals.has(asset) or (@status.has_whole(asset) and not @may_be_cleaned))
-    and if @spared is some(spared) { spared.has(asset) }
+  (@machine.originals.has(asset)
+      or (@status.has_whole(asset) and not @was_cleaned_unheard_at_review))
+    and if @survives_orders is some(survivors) { survivors.has(asset) }
 }
 
 pub spec fn Peer.is_sure_of(self, asset: Asset) -> Bool { @is_present and @still_has(asset) }
@@ -55,6 +57,11 @@ pub fn Peer.is_cleaned_unheard(self, now: Duration) -> Bool {
   not @status.copies.is_empty() and @next_cleaning() is some(at) and at <= now
 }
 
+// Whether the latest review doubted its copies for a cleaning, and a status has since settled that.
+pub fn Peer.has_settled_doubt(self, now: Duration) -> Bool {
+  @was_cleaned_unheard_at_review and not @is_cleaned_unheard(now)
+}
+
 // How many bytes of this file it doesn't have yet.
 pub fn Peer.lacks(self, asset: Asset) -> Size {
   if @machine.originals.has(asset) { 0 } else { asset.size - (@status.copies.get(asset) else 0) }
@@ -62,16 +69,23 @@ pub fn Peer.lacks(self, asset: Asset) -> Size {
 
 pub fn Peer.can_serve(self, asset: Asset) -> Bool { @is_present and @lacks(asset) == 0 }
 
-fn Peer.may_clear(self, asset: Asset) -> Bool {
-  (@spared is some(spared) and not spared.has(asset))
-    or (@may_be_cleaned and not @machine.originals.has(asset))
+fn Peer.may_clear(self, asset: Asset, is_cleaned_unheard: Bool) -> Bool {
+  (@survives_orders is some(survivors) and not survivors.has(asset))
+    or (is_cleaned_unheard and not @machine.originals.has(asset))
 }
 
 pub fn Peer.will_lack(self, asset: Asset) -> Size {
-  if @may_clear(asset) { asset.size } else { @lacks(asset) }
+  if @may_clear(asset, @was_cleaned_unheard_at_review) { asset.size } else { @lacks(asset) }
 }
 
-pub fn Peer.will_keep(self, asset: Asset) -> Bool { @can_serve(asset) and not @may_clear(asset) }
+pub fn Peer.will_keep(self, asset: Asset) -> Bool {
+  @would_keep(asset, @was_cleaned_unheard_at_review)
+}
+
+// Whether a review can count on it for the whole file, given what `is_cleaned_unheard` says then.
+pub fn Peer.would_keep(self, asset: Asset, is_cleaned_unheard: Bool) -> Bool {
+  @can_serve(asset) and not @may_clear(asset, is_cleaned_unheard)
+}
 
 // Notes which files will survive this job. A disk keeps the precious ones that fit, in their order.
 pub fn Peer.expect_clearing(edit self, job: Job) {
@@ -82,14 +96,18 @@ pub fn Peer.expect_clearing(edit self, job: Job) {
     if asset.size <= free {
       kept.add(asset)
       free -= asset.size
-    } else if @spared is not none or @next_cleaning() is not none {
+    } else if @survives_orders is not none or @next_cleaning() is not none {
       // An earlier job, or a cleaning that overtakes this one, may clear enough for this copy to
       // fit, in place of any later one.
       break
     }
   }
 
-  @spared = if @spared is some(earlier) { earlier.intersection(kept) } else { kept }
+  @survives_orders = if @survives_orders is some(earlier) {
+    earlier.intersection(kept)
+  } else {
+    kept
+  }
 }
 
 // The machine that can send a file fastest, and the share of its link that one more copy would get.
@@ -125,8 +143,15 @@ pub fn Roster.new(plan: Office) -> Roster {
   Roster { peers }
 }
 
+// Each review begins with this.
 pub fn Roster.note_cleanings(edit self, now: Duration) {
-  for edit peer in @peers { peer.may_be_cleaned = peer.is_cleaned_unheard(now) }
+  claim every peer in @peers {
+    peer.was_cleaned_unheard_at_review == peer.is_cleaned_unheard(now)
+  }
+
+  for edit peer in @peers {
+    peer.was_cleaned_unheard_at_review = peer.is_cleaned_unheard(now)
+  }
 }
 
 pub fn Roster.peer(self, id: MachineId) -> edit Peer { @peers[Int(id)] }

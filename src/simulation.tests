@@ -64,17 +64,10 @@ pub fn audit_run(text: Str, seed: Int, reliability: Reliability) {
   if not results.is_complete() { world.check_aftermath() }
 }
 
-// The dispatcher allows for cleanings as it begins a review, so this checks what one would go by
-// now.
+// Checks the copies that the dispatcher would count on if it began a review now.
 fn check_beliefs(auditor: audit.Auditor, roster: Roster, now: Duration) {
-  if roster.peers.any(peer => peer.may_be_cleaned != peer.is_cleaned_unheard(now)) {
-    var current = copy roster
-    current.note_cleanings(now)
-    return check_beliefs(auditor, current, now)
-  }
-
   for peer in roster.peers {
-    auditor.check_beliefs(peer.id, asset => peer.will_keep(asset))
+    auditor.check_beliefs(peer.id, asset => peer.would_keep(asset, peer.is_cleaned_unheard(now)))
   }
 }
 
