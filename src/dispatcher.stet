@@ -1,15 +1,12 @@
 // The rules that the dispatcher follows. Whenever it learns something, it reviews the queue, and
 // sends a new order to each workstation that should be doing something else.
-part lines
+part lines, dispatcher/orders, dispatcher/roll_call, dispatcher/statuses
 
 import ./events { Outbox, Render, Withdrawal }
 import ./office { Asset, MachineId, Office, View, ViewId }
 import ./placement { Choice, Estimate, Move, Offer, Reason }
 import ./protocol { Job, Status }
 import ./roster { Roster }
-
-// How many heartbeats a machine may miss before it's taken to have disappeared.
-const missed_heartbeats = 10
 
 // What a view was last said to be waiting for, so that it's said only once.
 type Holdup = machine(MachineId) | file(Asset) | last_copy
@@ -139,117 +136,6 @@ pub fn Dispatcher.wake(edit self, now: Duration, edit out: Outbox) {
   if is_anyone_lost or (@review_at is some(at) and now >= at) { @review(now, edit out) }
 }
 
-// Gives up on machines that have been silent too long, and returns whether there were any. Their
-// views go back in the queue. But they may only be cut off, so an order stands until its machine
-// comes back without that view.
-fn Dispatcher.call_roll(edit self, now: Duration, edit out: Outbox) -> Bool {
-  patience = protocol.heartbeat * missed_heartbeats + @plan.conditions.max_delay
-  var is_anyone_lost = false
-  @roll_call_at = now + patience
-  for edit peer in @roster.peers {
-    if not peer.is_present { continue }
-    if now < peer.heard_at + patience {
-      @roll_call_at = min(@roll_call_at, peer.heard_at + patience)
-      continue
-    }
-
-    peer.is_present = false
-    is_anyone_lost = true
-    out.record(:went_silent(peer.id))
-    @holdups.retain((_, holdup) => holdup != :machine(peer.id))
-    if peer.view() is some(view) { out.record(:withdrawn(view, peer.id, :silence)) }
-  }
-
-  is_anyone_lost
-}
-
-pub fn Dispatcher.receive(
-  edit self,
-  now: Duration,
-  from: MachineId,
-  status: Status,
-  edit out: Outbox,
-) {
-  claim if (old out).is_faithful(@plan.views) { out.is_faithful(@plan.views) }
-  claim if (old self).is_punctual() { @is_punctual() }
-
-  // A view leaves the lists only when a machine says that it has finished it.
-  claim every id: ViewId {
-    if (old self).is_unfinished(id) and not @is_unfinished(id) {
-      status.work is :finished(view, _) and view == id
-    }
-  }
-
-  edit peer = @roster.peer(from)
-  if status.number <= peer.status.number { return }
-  was_silent = not peer.is_present
-  is_news = was_silent or status.differs_from(peer.status)
-  if was_silent { out.record(:came_back(from)) }
-  peer.is_present = true
-  peer.heard_at = now
-  peer.status = status
-  order_number = peer.order.number
-  if status.order_number == order_number { peer.survives_orders = none }
-
-  // If the last review doubted its copies for a cleaning, even that it still has them is news.
-  if is_news or peer.has_settled_doubt(now) {
-    if status.work is :finished(view, started) { @finish(view, from, started, edit out) }
-    if status.work is :idle and status.order_number == order_number {
-      @withdraw(from, :restart, edit out)
-    } else if was_silent and status.work.view() != @roster.peer(from).view() {
-      @withdraw(from, :came_back_without, edit out)
-    }
-
-    @review(now, edit out)
-  }
-
-  // The order may have been lost, so it's repeated until a status shows that it arrived.
-  if status.order_number < order_number and @roster.peer(from).order.number == order_number {
-    @send_order(from, edit out)
-  }
-}
-
-fn Dispatcher.send_order(self, to: MachineId, edit out: Outbox) {
-  out.send(:dispatcher, :station(to), :order(@roster.peer(to).order))
-}
-
-fn Dispatcher.set_job(edit self, id: MachineId, take job: Job?) {
-  proved require if job is some(given) { given.is_faithful(@plan.views) }
-
-  edit order = @roster.peer(id).order
-  order.job = job
-  order.transfer = none
-  @changed_orders.add(id)
-}
-
-// Takes away the machine's view, if it has one.
-fn Dispatcher.withdraw(edit self, id: MachineId, why: Withdrawal, edit out: Outbox) {
-  view = @roster.peer(id).view() else return
-  out.record(:withdrawn(view, id, why))
-  @set_job(id, none)
-}
-
-// The first report of a finished view counts, and frees every machine that was working on it.
-fn Dispatcher.finish(
-  edit self,
-  id: ViewId,
-  machine: MachineId,
-  started: Duration,
-  edit out: Outbox,
-) {
-  claim every other: ViewId {
-    if other != id { @is_unfinished(other) == (old self).is_unfinished(other) }
-  }
-
-  _ = @open.remove(@open.find(id) else return)
-  view = @plan.view(id)
-  out.record(:finished(id, Render { machine, started, finished: started + view.render_time }))
-  for asset in view.needs { @demand[asset] -= 1 }
-  for other in @plan.machine_ids() {
-    if @roster.peer(other).view() == id { @set_job(other, none) }
-  }
-}
-
 fn Dispatcher.review(edit self, now: Duration, edit out: Outbox) {
   claim @is_punctual() and not @reviews_by(now)
   claim if (old out).is_faithful(@plan.views) { out.is_faithful(@plan.views) }
@@ -267,10 +153,7 @@ fn Dispatcher.review(edit self, now: Duration, edit out: Outbox) {
     @place_waiting_views(now, edit out)
   }
 
-  for id in replace(edit @changed_orders, Set()) {
-    @roster.peer(id).order.number += 1
-    @send_order(id, edit out)
-  }
+  @send_changed_orders(edit out)
 
   var moments = @open.map(id => @plan.view(id).deadline()).filter(deadline => deadline > now)
   if @upcoming.last() is some(next) { moments.push(@plan.view(next).submitted) }
@@ -283,50 +166,6 @@ fn Dispatcher.admit(edit self, now: Duration) {
   while @upcoming.last() is some(id) and @plan.view(id).submitted <= now {
     @open.push(id)
     _ = @upcoming.pop()
-  }
-}
-
-// A machine that can't get its view's files is freed for other views.
-fn Dispatcher.withdraw_stalled_views(edit self, edit out: Outbox) {
-  for id in @plan.machine_ids() {
-    peer = @roster.peer(id)
-    if not peer.is_present { continue }
-    job = peer.order.job else continue
-    lacking = job.needs.filter(asset => peer.lacks(asset) > 0)
-    asset = @roster.first_unreachable(lacking) else continue
-    @withdraw(id, :no_source(asset), edit out)
-  }
-}
-
-// A machine may come back still working on a view that has since gone to another. Whichever of the
-// two should finish first keeps it.
-fn Dispatcher.withdraw_second_attempts(edit self, now: Duration, edit out: Outbox) {
-  var leaders = Map<ViewId, MachineId>()
-  for id in @plan.machine_ids() {
-    if not @roster.peer(id).is_present { continue }
-    view = @roster.peer(id).view() else continue
-    rival = leaders.get(view) else {
-      leaders[view] = id
-      continue
-    }
-
-    is_ahead = @roster.free_in(id, now) < @roster.free_in(rival, now)
-    (winner, loser) = if is_ahead { (id, rival) } else { (rival, id) }
-    leaders[view] = winner
-    @withdraw(loser, :overtaken_by(winner), edit out)
-  }
-}
-
-fn Dispatcher.arrange_transfer(edit self, id: MachineId, edit out: Outbox) {
-  if not @roster.peer(id).is_busy() { return }
-  transfer = @roster.next_transfer(id)
-  if transfer == @roster.peer(id).order.transfer { return }
-  @roster.peer(id).order.transfer = transfer
-
-  // A workstation stops by itself when a file is whole, so only a new transfer needs an order.
-  if transfer is some(next) {
-    out.record(:arranged(id, next))
-    @changed_orders.add(id)
   }
 }
 
@@ -496,24 +335,6 @@ fn Dispatcher.note_holdup(edit self, id: ViewId, holdup: Holdup) -> Bool {
   is_new = @holdups.get(id) != holdup
   @holdups[id] = holdup
   is_new
-}
-
-fn Dispatcher.assign(edit self, id: ViewId, machine: MachineId, edit out: Outbox) {
-  claim @roster.peers[Int(machine)].order.job is some(job) and job.view == id
-  claim every at, peer in (old self).roster.peers {
-    later = @roster.peers[at]
-    later.is_present == peer.is_present
-      and identical(later.status, peer.status)
-      and (at == Int(machine) or later.order.job == peer.order.job)
-  }
-
-  view = @plan.view(id)
-  precious = @roster.precious(machine, asset => @is_wanted(asset))
-  job = Job { view: id, needs: view.needs, render_time: view.render_time, precious }
-  _ = @holdups.swap_remove(id)
-  @roster.peer(machine).expect_clearing(job)
-  @set_job(machine, job)
-  @arrange_transfer(machine, edit out)
 }
 
 // Whether the view is on that machine and hasn't been heard to be rendering there, and is going to
