@@ -1,6 +1,12 @@
 // The rules that the dispatcher follows. Whenever it learns something, it reviews the queue, and
 // sends a new order to each workstation that should be doing something else.
-part lines, dispatcher/orders, dispatcher/roll_call, dispatcher/statuses
+part dispatcher/statuses   // hears the workstations
+part dispatcher/roll_call  // gives up on those that are silent
+part dispatcher/queue      // puts the queued views in order
+part dispatcher/turn       // places one of them, or lets it wait
+part lines                 // estimates a wait
+part dispatcher/moves      // moves views that are still copying
+part dispatcher/orders     // tells the workstations
 
 import ./events { Outbox, Render, Withdrawal }
 import ./office { Asset, MachineId, Office, View, ViewId }
@@ -160,156 +166,6 @@ fn Dispatcher.review(edit self, now: Duration, edit out: Outbox) {
   @review_at = moments.min()
 }
 
-fn Dispatcher.admit(edit self, now: Duration) {
-  claim if @upcoming.last() is some(next) { @plan.views[Int(next)].submitted > now }
-
-  while @upcoming.last() is some(id) and @plan.view(id).submitted <= now {
-    @open.push(id)
-    _ = @upcoming.pop()
-  }
-}
-
-// The more urgent views choose first. Among equally urgent ones, those that need no copying go
-// first, so that none of the others takes the machine that they're ready to use.
-fn Dispatcher.place_waiting_views(edit self, now: Duration, edit out: Outbox) {
-  claim @owes_only(now, [])
-
-  var idle = @plan.machine_ids().filter(id => @roster.peer(id).is_idle())
-  if idle.is_empty() { return }
-
-  underway =
-    Set.of(@roster.peers.filter_map(peer => if peer.is_present { peer.view() } else { none }))
-  queue = @open.filter(id => not underway.has(id)).sorted_by(id => @urgency(id, now))
-  var lines = Lines {}
-  groups = queue.chunks_by(id => @urgency(id, now))
-
-  // An overdue view that could be placed is always among those whose turn is still to come.
-  prove @owes_only(now, queue)
-  prove groups.flat_map(group => group) == queue
-  for rank, equals in groups {
-    invariant @roster.idle_are(idle) and @owes_only(now, groups[rank..].flat_map(group => group))
-
-    // The views whose turn is still to come are this group and the rest.
-    spec later = groups[rank + 1..].flat_map(group => group)
-    prove groups[rank..].flat_map(group => group) == equals + later
-
-    // Readiness is tested at each view's turn, since an earlier view may have taken its machine.
-    var unready = List<ViewId>()
-    for at, id in equals {
-      invariant @roster.idle_are(idle) and @owes_only(now, equals[at..] + unready + later)
-
-      if @is_ready(id, idle) {
-        @consider(id, [], edit idle, now, edit lines, edit out)
-      } else {
-        unready.push(id)
-      }
-
-      if idle.is_empty() { return }
-    }
-
-    for at, id in unready {
-      invariant @roster.idle_are(idle) and @owes_only(now, unready[at..] + later)
-
-      @consider(id, unready[at + 1..], edit idle, now, edit lines, edit out)
-      if idle.is_empty() { return }
-    }
-  }
-}
-
-// Sorts overdue views first, starting with the longest overdue. Views within their limits all tie.
-fn Dispatcher.urgency(self, id: ViewId, now: Duration) -> (Int, Duration) {
-  deadline = @plan.view(id).deadline()
-  if deadline <= now { (0, deadline) } else { (1, 0s) }
-}
-
-// Whether one of these machines has all of the view's files, and is sure to keep them.
-fn Dispatcher.is_ready(self, id: ViewId, idle: [MachineId]) -> Bool {
-  needs = @plan.view(id).needs
-  idle.any(machine => needs.all(asset => @roster.peer(machine).will_keep(asset)))
-}
-
-// Places the view on one of the `idle` machines and removes that from the list, or lets it wait.
-// `later` has the views that choose after it and could still go ahead of it on a busy machine.
-fn Dispatcher.consider(
-  edit self,
-  id: ViewId,
-  later: [ViewId],
-  edit idle: List<MachineId>,
-  now: Duration,
-  edit lines: Lines,
-  edit out: Outbox,
-) {
-  proved require @roster.idle_are(idle)
-  claim @roster.idle_are(idle) and @open == (old self).open
-
-  // An overdue view is placed if it can be, and that gives no other view a new chance.
-  claim not (@limit_of(id) <= now and @could_place(id))
-  claim every other: ViewId {
-    if @could_place(other) { (old self).could_place(other) }
-  }
-
-  view = @plan.view(id)
-  var candidates = idle.filter(machine => @fits[Int(id)][Int(machine)])
-  if candidates.is_empty() {
-    lines.unsorted.push(id)
-    return
-  }
-
-  @line_up(id, later, now, edit lines)
-  costs = @costs(view, edit lines) else {
-    asset = @roster.first_unreachable(view.needs) else panic("a file isn't within reach")
-    if @note_holdup(id, :file(asset)) { out.record(:blocked(id, asset)) }
-    return
-  }
-
-  // Clearing a file's last copy strands other views, so only an overdue view with no choice does
-  // it.
-  harmless = candidates.filter(machine => @spares_last_copies(machine, view, now, edit lines))
-  prove every machine in harmless { idle.has(machine) }
-  if not harmless.is_empty() {
-    candidates = harmless
-  } else if now < view.deadline() {
-    if @note_holdup(id, :last_copy) { out.record(:held_back(id, candidates[0])) }
-    lines.unsorted.push(id)
-    return
-  }
-
-  match @weigh(id, candidates, costs, later, now, edit lines) {
-    :place(offer, reason) => {
-      prove idle.has(offer.machine)
-      out.record(:placed(id, offer, reason))
-      @assign(id, offer.machine, edit out)
-      idle.retain(machine => machine != offer.machine)
-      lines.memo = Memo {}
-    }
-    :wait(awaited, passed_over) => {
-      @join(view, awaited.machine, costs[Int(awaited.machine)], now, edit lines)
-      if @note_holdup(id, :machine(awaited.machine)) {
-        out.record(:waits(id, awaited, passed_over))
-      }
-    }
-    :no_idle_machine => panic("there's a candidate")
-  }
-}
-
-// Chooses between copying to one of the idle `candidates` and waiting for a busy machine.
-fn Dispatcher.weigh(
-  self,
-  id: ViewId,
-  candidates: [MachineId],
-  costs: [Cost],
-  later: [ViewId],
-  now: Duration,
-  edit lines: Lines,
-) -> Choice {
-  claim if result is :place(offer, _) { candidates.has(offer.machine) }
-  claim if result is :wait(_, _) { now < @limit_of(id) }
-
-  idle_offers = candidates.map(machine => costs[Int(machine)].offer(machine, 0s))
-  busy_offers = @busy_offers(id, costs, later, now, edit lines)
-  placement.choose(idle_offers, busy_offers, @plan.view(id).deadline() - now)
-}
-
 fn Dispatcher.is_wanted(self, asset: Asset) -> Bool { @demand[asset] > 0 }
 
 // The last copies of wanted files that this machine has or, if it's busy, should have once it's
@@ -335,99 +191,4 @@ fn Dispatcher.note_holdup(edit self, id: ViewId, holdup: Holdup) -> Bool {
   is_new = @holdups.get(id) != holdup
   @holdups[id] = holdup
   is_new
-}
-
-// Whether the view is on that machine and hasn't been heard to be rendering there, and is going to
-// an idle one that it has never moved off.
-spec fn Dispatcher.allows(self, move: Move) -> Bool {
-  from = @roster.peers.get(Int(move.from.machine)) else return false
-  to = @roster.peers.get(Int(move.to.machine)) else return false
-  from.is_present
-    and (from.order.job is some(job) and job.view == move.view)
-    and not (from.status.work is :rendering(view, _) and view == move.view)
-    and to.is_present
-    and to.order.job is none
-    and not @moved_off.has((move.view, move.to.machine))
-}
-
-// Whether each of the view's files that its machine has a whole copy of is safe on another too.
-spec fn Dispatcher.leaves_no_last_copy(self, move: Move) -> Bool {
-  from = @roster.peers.get(Int(move.from.machine)) else return false
-  view = @plan.views.get(Int(move.view)) else return false
-  every asset in view.needs {
-    if from.status.has_whole(asset) { @roster.is_kept_elsewhere(asset, move.from.machine) }
-  }
-}
-
-// The move that saves most, if any saves enough. A tie goes to the view that was submitted first,
-// and then to the one that's listed first.
-fn Dispatcher.best_move(self) -> Move? {
-  claim if result is some(move) { @allows(move) and @leaves_no_last_copy(move) }
-
-  // Nothing moves unless the office asks for moves, and then only to save as much as it says.
-  claim if result is some(move) {
-    @plan.least_saving is some(least) and move.from.copy_time - move.to.copy_time >= least
-  }
-
-  least_saving = try @plan.least_saving
-  if not @roster.peers.any(peer => peer.is_idle()) { return none }
-  moves = @plan.machine_ids().filter_map(id => @move_off(id, least_saving))
-  moves.min_by(move => (-move.saving(), @plan.view(move.view).submitted, Int(move.view)))
-}
-
-// Where this machine's view should move to, if anywhere.
-fn Dispatcher.move_off(self, machine: MachineId, least_saving: Duration) -> Move? {
-  claim if result is some(move) {
-    @allows(move) and move.from.copy_time - move.to.copy_time >= least_saving
-  }
-
-  claim if result is some(move) { @leaves_no_last_copy(move) }
-
-  peer = @roster.peer(machine)
-  id = try peer.view()
-  if not peer.is_preparing() { return none }
-  view = @plan.view(id)
-  supplies = @roster.supplies(view.needs, machine)
-  from = peer.offer(supplies, 0s)
-
-  var moves = List<Move>()
-  for other in @roster.peers {
-    invariant every move in moves { @allows(move) and move.saving() >= least_saving }
-    invariant every move in moves { move.view == id and move.from.machine == machine }
-
-    if not other.is_idle() or @moved_off.has((id, other.id)) { continue }
-    move = Move { view: id, from, to: other.offer(supplies, 0s) }
-
-    // A machine that keeps its last copies beside the view's files also has room for those.
-    if move.saving() >= least_saving and @keeps_last_copies(other.id, view) { moves.push(move) }
-  }
-
-  quickest = try moves.min_by(move => move.to.copy_time)
-
-  // Once the view has left, an overdue one could clear such a copy before it's fetched.
-  if not @roster.last_copies(machine, asset => view.needs.has(asset)).is_empty() { return none }
-  quickest
-}
-
-fn Dispatcher.make_move(edit self, move: Move, edit out: Outbox) {
-  proved require @allows(move) and @leaves_no_last_copy(move)
-  claim @moved_off.has((move.view, move.from.machine))
-
-  // The view isn't dropped on the way, and the machine that it leaves is idle at once.
-  claim @roster.peers[Int(move.to.machine)].order.job is some(job) and job.view == move.view
-  claim @roster.peers[Int(move.from.machine)].order.job is none
-
-  // No machine that's heard to be rendering its view loses it.
-  claim every at, peer in (old self).roster.peers {
-    if peer.status.work is :rendering(view, _)
-        and peer.order.job is some(job)
-        and job.view == view {
-      @roster.peers[at].order.job == peer.order.job
-    }
-  }
-
-  out.record(:moved(move))
-  @moved_off.add((move.view, move.from.machine))
-  @set_job(move.from.machine, none)
-  @assign(move.view, move.to.machine, edit out)
 }
