@@ -1,12 +1,13 @@
 // The rules that the dispatcher follows. Whenever it learns something, it reviews the queue, and
 // sends a new order to each workstation that should be doing something else.
-part dispatcher/statuses   // hears the workstations
-part dispatcher/roll_call  // gives up on those that are silent
-part dispatcher/queue      // puts the queued views in order
-part dispatcher/turn       // places one of them, or lets it wait
-part lines                 // estimates a wait
-part dispatcher/moves      // moves views that are still copying
-part dispatcher/orders     // tells the workstations
+part dispatcher/statuses     // hears the workstations
+part dispatcher/roll_call    // gives up on those that are silent
+part dispatcher/queue        // puts the queued views in order
+part dispatcher/turn         // places one of them, or lets it wait
+part lines                   // estimates a wait
+part dispatcher/last_copies  // guards the last copy of a file
+part dispatcher/moves        // moves views that are still copying
+part dispatcher/orders       // tells the workstations
 
 import ./events { Outbox, Render, Withdrawal }
 import ./office { Asset, MachineId, Office, View, ViewId }
@@ -152,7 +153,7 @@ fn Dispatcher.review(edit self, now: Duration, edit out: Outbox) {
   @withdraw_second_attempts(now, edit out)
   for id in @plan.machine_ids() { @arrange_transfer(id, edit out) }
   @place_waiting_views(now, edit out)
-  while @best_move() is some(move) {
+  while @best_move(now) is some(move) {
     invariant @owes_only(now, [])
 
     @make_move(move, edit out)
@@ -164,24 +165,6 @@ fn Dispatcher.review(edit self, now: Duration, edit out: Outbox) {
   var moments = @open.map(id => @plan.view(id).deadline()).filter(deadline => deadline > now)
   if @upcoming.last() is some(next) { moments.push(@plan.view(next).submitted) }
   @review_at = moments.min()
-}
-
-fn Dispatcher.is_wanted(self, asset: Asset) -> Bool { @demand[asset] > 0 }
-
-// The last copies of wanted files that this machine has or, if it's busy, should have once it's
-// free. By then, its own view wants none.
-fn Dispatcher.guarded_copies(self, id: MachineId, now: Duration) -> Set<Asset> {
-  job = @roster.peer(id).order.job
-    else return Set.of(@roster.last_copies(id, asset => @is_wanted(asset)))
-  own = Set.of(job.needs)
-  var guarded = @roster.sole_copies_once_free(id, now)
-  guarded.retain(asset => @demand[asset] > if own.has(asset) { 1 } else { 0 })
-  guarded
-}
-
-fn Dispatcher.keeps_last_copies(self, id: MachineId, view: View) -> Bool {
-  last = @roster.last_copies(id, asset => @is_wanted(asset))
-  @plan.machine(id).can_hold_beside(view.needs, Set.of(last))
 }
 
 // Returns whether this differs from what the view was last waiting for. Expecting a different

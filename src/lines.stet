@@ -153,7 +153,10 @@ fn Dispatcher.busy_offers(
     job = peer.order.job else continue
     if not peer.is_present or not @fits[Int(id)][at] { continue }
     may_be_barred = costs[at].bytes > 0 and not is_overdue
-    if may_be_barred and not @spares_last_copies(peer.id, view, now, edit lines) { continue }
+    if may_be_barred
+        and not @keeps_last_copies(peer.id, id, lines.guarded_copies(self, peer.id, now)) {
+      continue
+    }
 
     edit line = lines.of(peer.id, job)
     batch = line.batch_for(costs[at], is_overdue)
@@ -235,14 +238,11 @@ fn Dispatcher.free_in(self, id: MachineId, now: Duration, edit lines: Lines) -> 
   lines.memo.free_in.get_or_insert_by(id, () => @roster.free_in(id, now))
 }
 
-// Whether the rule on last copies lets the view take this machine, which can hold its files.
-fn Dispatcher.spares_last_copies(
-  self,
+fn Lines.guarded_copies(
+  edit self,
+  dispatcher: Dispatcher,
   id: MachineId,
-  view: View,
   now: Duration,
-  edit lines: Lines,
-) -> Bool {
-  guarded = lines.memo.guarded.get_or_insert_by(id, () => @guarded_copies(id, now))
-  guarded.is_empty() or @plan.machine(id).can_hold_beside(view.needs, guarded)
+) -> edit Set<Asset> {
+  @memo.guarded.get_or_insert_by(id, () => dispatcher.guarded_copies(id, now))
 }

@@ -256,6 +256,11 @@ fn Roster.copy_left(self, id: MachineId, job: Job) -> Estimate {
   peer.offer(@supplies(lacking, id), 0s).copy_time
 }
 
+// Whether a machine within reach, other than `holder`, will keep this file.
+fn Roster.has_other_keeper(self, asset: Asset, holder: MachineId) -> Bool {
+  @peers.any(peer => peer.id != holder and peer.will_keep(asset))
+}
+
 // This machine's copies of wanted files that no other machine within reach will keep.
 pub fn Roster.last_copies(self, id: MachineId, is_wanted: fn(Asset) -> Bool) -> List<Asset> {
   claim every asset: Asset {
@@ -267,22 +272,19 @@ pub fn Roster.last_copies(self, id: MachineId, is_wanted: fn(Asset) -> Bool) -> 
 
   holder = @peer(id)
   holder.status.copies.keys().filter(asset => {
-    is_wanted(asset)
-      and holder.can_serve(asset)
-      and not @peers.any(peer => peer.id != id and peer.will_keep(asset))
+    is_wanted(asset) and holder.can_serve(asset) and not @has_other_keeper(asset, id)
   })
 }
 
 // The copies that this busy machine should have once it's free, and that no other machine within
 // reach will keep or should have fetched by then.
-pub fn Roster.sole_copies_once_free(self, id: MachineId, now: Duration) -> Set<Asset> {
+pub fn Roster.last_copies_once_free(self, id: MachineId, now: Duration) -> Set<Asset> {
   holder = @peer(id)
   job = holder.order.job else panic("only a busy machine is asked about")
   var held = Set.of(job.needs)
   held.extend(holder.status.copies.keys().filter(asset => holder.will_keep(asset)))
   held.retain(asset => {
-    not holder.machine.originals.has(asset)
-      and not @peers.any(peer => peer.id != id and peer.will_keep(asset))
+    not holder.machine.originals.has(asset) and not @has_other_keeper(asset, id)
   })
 
   for peer in @peers {

@@ -25,7 +25,7 @@ spec fn Dispatcher.leaves_no_last_copy(self, move: Move) -> Bool {
 
 // The move that saves most, if any saves enough. A tie goes to the view that was submitted first,
 // and then to the one that's listed first.
-fn Dispatcher.best_move(self) -> Move? {
+fn Dispatcher.best_move(self, now: Duration) -> Move? {
   claim if result is some(move) { @allows(move) and @leaves_no_last_copy(move) }
 
   // Nothing moves unless the office asks for moves, and then only to save as much as it says.
@@ -35,12 +35,12 @@ fn Dispatcher.best_move(self) -> Move? {
 
   least_saving = try @plan.least_saving
   if not @roster.peers.any(peer => peer.is_idle()) { return none }
-  moves = @plan.machine_ids().filter_map(id => @move_off(id, least_saving))
+  moves = @plan.machine_ids().filter_map(id => @move_off(id, least_saving, now))
   moves.min_by(move => (-move.saving(), @plan.view(move.view).submitted, Int(move.view)))
 }
 
 // Where this machine's view should move to, if anywhere.
-fn Dispatcher.move_off(self, machine: MachineId, least_saving: Duration) -> Move? {
+fn Dispatcher.move_off(self, machine: MachineId, least_saving: Duration, now: Duration) -> Move? {
   claim if result is some(move) {
     @allows(move) and move.from.copy_time - move.to.copy_time >= least_saving
   }
@@ -61,15 +61,14 @@ fn Dispatcher.move_off(self, machine: MachineId, least_saving: Duration) -> Move
 
     if not other.is_idle() or @moved_off.has((id, other.id)) { continue }
     move = Move { view: id, from, to: other.offer(supplies, 0s) }
-
-    // A machine that keeps its last copies beside the view's files also has room for those.
-    if move.saving() >= least_saving and @keeps_last_copies(other.id, view) { moves.push(move) }
+    if move.saving() < least_saving { continue }
+    if @keeps_last_copies(other.id, id, @guarded_copies(other.id, now)) { moves.push(move) }
   }
 
   quickest = try moves.min_by(move => move.to.copy_time)
 
   // Once the view has left, an overdue one could clear such a copy before it's fetched.
-  if not @roster.last_copies(machine, asset => view.needs.has(asset)).is_empty() { return none }
+  if @has_last_copy_for(machine, view) { return none }
   quickest
 }
 

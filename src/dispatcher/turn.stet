@@ -37,7 +37,9 @@ fn Dispatcher.consider(
 
   // Clearing a file's last copy strands other views, so only an overdue view with no choice does
   // it.
-  harmless = candidates.filter(machine => @spares_last_copies(machine, view, now, edit lines))
+  harmless = candidates.filter(
+    machine => @keeps_last_copies(machine, id, lines.guarded_copies(self, machine, now))
+  )
   prove every machine in harmless { idle.has(machine) }
   if not harmless.is_empty() {
     candidates = harmless
