@@ -10,13 +10,11 @@ part dispatcher/moves        // moves views that are still copying
 part dispatcher/orders       // tells the workstations
 
 import ./events { Outbox, Render, Withdrawal }
+import ./holdups { Holdup, Holdups }
 import ./office { Asset, MachineId, Office, View, ViewId }
 import ./placement { Choice, Estimate, Move, Offer, Reason }
 import ./protocol { Job, Status }
 import ./roster { Roster }
-
-// What a view was last said to be waiting for, so that it's said only once.
-type Holdup = machine(MachineId) | file(Asset) | last_copy
 
 // `upcoming` has the views that aren't submitted yet, with the next one last. `open` has those that
 // are submitted and unfinished, oldest first. `demand` counts how many of both need each file.
@@ -30,7 +28,7 @@ pub type Dispatcher {
   demand: Map<Asset, Int>,
   fits: List<List<Bool>>,
   users: List<List<ViewId>>,
-  holdups: Map<ViewId, Holdup> = Map(),
+  holdups: Holdups = Holdups(),
   moved_off: Set<(ViewId, MachineId)> = Set(),
   changed_orders: Set<MachineId> = Set(),
   review_at: Duration? = 0s,
@@ -165,13 +163,4 @@ fn Dispatcher.review(edit self, now: Duration, edit out: Outbox) {
   var moments = @open.map(id => @plan.view(id).deadline()).filter(deadline => deadline > now)
   if @upcoming.last() is some(next) { moments.push(@plan.view(next).submitted) }
   @review_at = moments.min()
-}
-
-// Returns whether this differs from what the view was last waiting for. Expecting a different
-// machine doesn't count.
-fn Dispatcher.note_holdup(edit self, id: ViewId, holdup: Holdup) -> Bool {
-  if holdup is :machine(_) and @holdups.get(id) is some(:machine(_)) { return false }
-  is_new = @holdups.get(id) != holdup
-  @holdups[id] = holdup
-  is_new
 }

@@ -21,6 +21,25 @@ fn Dispatcher.keeps_last_copies(self, id: MachineId, view: ViewId, guarded: Set<
     and (guarded.is_empty() or @plan.machine(id).can_hold_beside(@plan.view(view).needs, guarded))
 }
 
+// Which of these idle machines a queued view may take. They can all hold its files. Only an overdue
+// view with no other choice may clear a last copy.
+fn Dispatcher.allowed_machines(
+  self,
+  id: ViewId,
+  roomy: [MachineId],
+  now: Duration,
+  edit lines: Lines,
+) -> List<MachineId> {
+  claim every machine in result { roomy.has(machine) }
+  claim if @limit_of(id) <= now and not roomy.is_empty() { not result.is_empty() }
+
+  harmless = roomy.filter(machine => {
+    @keeps_last_copies(machine, id, lines.guarded_copies(self, machine, now))
+  })
+
+  if harmless.is_empty() and now >= @plan.view(id).deadline() { roomy } else { harmless }
+}
+
 // Whether the machine has the last copy of one of this view's files.
 fn Dispatcher.has_last_copy_for(self, id: MachineId, view: View) -> Bool {
   not @roster.last_copies(id, asset => view.needs.has(asset)).is_empty()

@@ -14,7 +14,7 @@ fn Dispatcher.assign(edit self, id: ViewId, machine: MachineId, edit out: Outbox
   view = @plan.view(id)
   precious = @roster.precious(machine, asset => @is_wanted(asset))
   job = Job { view: id, needs: view.needs, render_time: view.render_time, precious }
-  _ = @holdups.swap_remove(id)
+  @holdups.forget_view(id)
   @roster.peer(machine).expect_clearing(job)
   @set_job(machine, job)
   @arrange_transfer(machine, edit out)

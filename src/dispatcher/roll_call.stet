@@ -22,7 +22,7 @@ fn Dispatcher.call_roll(edit self, now: Duration, edit out: Outbox) -> Bool {
     peer.is_present = false
     is_anyone_lost = true
     out.record(:went_silent(peer.id))
-    @holdups.retain((_, holdup) => holdup != :machine(peer.id))
+    @holdups.forget_waits_for(peer.id)
     if peer.view() is some(view) { out.record(:withdrawn(view, peer.id, :silence)) }
   }
 

@@ -1,6 +1,9 @@
 // One view's turn to choose: it takes an idle machine, or it waits.
 part of dispatcher
 
+// A view has `no_room` if no idle machine can hold its files. The report has no line for that.
+type Decision = place(Offer, Reason) | wait(Holdup) | no_room
+
 // Places the view on one of the `idle` machines and removes that from the list, or lets it wait.
 // `later` has the views that choose after it and could still go ahead of it on a busy machine.
 fn Dispatcher.consider(
@@ -21,47 +24,53 @@ fn Dispatcher.consider(
     if @could_place(other) { (old self).could_place(other) }
   }
 
-  view = @plan.view(id)
-  var candidates = idle.filter(machine => @fits[Int(id)][Int(machine)])
-  if candidates.is_empty() {
-    lines.unsorted.push(id)
-    return
-  }
-
-  @line_up(id, later, now, edit lines)
-  costs = @costs(view, edit lines) else {
-    asset = @roster.first_unreachable(view.needs) else panic("a file isn't within reach")
-    if @note_holdup(id, :file(asset)) { out.record(:blocked(id, asset)) }
-    return
-  }
-
-  // Clearing a file's last copy strands other views, so only an overdue view with no choice does
-  // it.
-  harmless = candidates.filter(
-    machine => @keeps_last_copies(machine, id, lines.guarded_copies(self, machine, now))
-  )
-  prove every machine in harmless { idle.has(machine) }
-  if not harmless.is_empty() {
-    candidates = harmless
-  } else if now < view.deadline() {
-    if @note_holdup(id, :last_copy) { out.record(:held_back(id, candidates[0])) }
-    lines.unsorted.push(id)
-    return
-  }
-
-  match @weigh(id, candidates, costs, later, now, edit lines) {
+  match @decide(id, later, idle, now, edit lines) {
     :place(offer, reason) => {
-      prove idle.has(offer.machine)
       out.record(:placed(id, offer, reason))
       @assign(id, offer.machine, edit out)
       idle.retain(machine => machine != offer.machine)
       lines.memo = Memo {}
     }
+    :wait(holdup) => @holdups.report(id, holdup, edit out)
+    :no_room => {}
+  }
+}
+
+// What the view is to do. If it stays queued, the waits of the views after it will count it.
+fn Dispatcher.decide(
+  self,
+  id: ViewId,
+  later: [ViewId],
+  idle: [MachineId],
+  now: Duration,
+  edit lines: Lines,
+) -> Decision {
+  claim if result is :place(offer, _) { idle.has(offer.machine) }
+
+  roomy = idle.filter(machine => @fits[Int(id)][Int(machine)])
+  if roomy.is_empty() {
+    lines.unsorted.push(id)
+    return :no_room
+  }
+
+  @line_up(id, later, now, edit lines)
+  view = @plan.view(id)
+  costs = @costs(view, edit lines) else {
+    asset = @roster.first_unreachable(view.needs) else panic("a file isn't within reach")
+    return :wait(:file(asset))
+  }
+
+  candidates = @allowed_machines(id, roomy, now, edit lines)
+  if candidates.is_empty() {
+    lines.unsorted.push(id)
+    return :wait(:last_copy(roomy[0]))
+  }
+
+  match @weigh(id, candidates, costs, later, now, edit lines) {
+    :place(offer, reason) => :place(offer, reason)
     :wait(awaited, passed_over) => {
       @join(view, awaited.machine, costs[Int(awaited.machine)], now, edit lines)
-      if @note_holdup(id, :machine(awaited.machine)) {
-        out.record(:waits(id, awaited, passed_over))
-      }
+      :wait(:machine(awaited, passed_over))
     }
     :no_idle_machine => panic("there's a candidate")
   }
