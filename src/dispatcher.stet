@@ -4,7 +4,8 @@ part dispatcher/statuses     // hears the workstations
 part dispatcher/roll_call    // gives up on those that are silent
 part dispatcher/queue        // puts the queued views in order
 part dispatcher/turn         // places one of them, or lets it wait
-part lines                   // estimates a wait
+part dispatcher/waits        // estimates how long it would wait
+part dispatcher/cache        // keeps what a round has worked out
 part dispatcher/last_copies  // guards the last copy of a file
 part dispatcher/moves        // moves views that are still copying
 part dispatcher/orders       // tells the workstations
@@ -14,7 +15,8 @@ import ./holdups { Holdup, Holdups }
 import ./office { Asset, MachineId, Office, View, ViewId }
 import ./placement { Choice, Estimate, Move, Offer, Reason }
 import ./protocol { Job, Status }
-import ./roster { Roster }
+import ./roster { Peer, Roster }
+import ./waitlist { Prospect, Waitlist }
 
 // `upcoming` has the views that aren't submitted yet, with the next one last. `open` has those that
 // are submitted and unfinished, oldest first. `demand` counts how many of both need each file.

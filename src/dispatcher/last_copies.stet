@@ -28,13 +28,13 @@ fn Dispatcher.allowed_machines(
   id: ViewId,
   roomy: [MachineId],
   now: Duration,
-  edit lines: Lines,
+  edit round: Round,
 ) -> List<MachineId> {
   claim every machine in result { roomy.has(machine) }
   claim if @limit_of(id) <= now and not roomy.is_empty() { not result.is_empty() }
 
   harmless = roomy.filter(machine => {
-    @keeps_last_copies(machine, id, lines.guarded_copies(self, machine, now))
+    @keeps_last_copies(machine, id, round.guarded_copies(self, machine, now))
   })
 
   if harmless.is_empty() and now >= @plan.view(id).deadline() { roomy } else { harmless }

@@ -21,7 +21,7 @@ fn Dispatcher.place_waiting_views(edit self, now: Duration, edit out: Outbox) {
   underway =
     Set.of(@roster.peers.filter_map(peer => if peer.is_present { peer.view() } else { none }))
   queue = @open.filter(id => not underway.has(id)).sorted_by(id => @urgency(id, now))
-  var lines = Lines {}
+  var round = Round {}
   groups = queue.chunks_by(id => @urgency(id, now))
 
   // An overdue view that could be placed is always among those whose turn is still to come.
@@ -40,7 +40,7 @@ fn Dispatcher.place_waiting_views(edit self, now: Duration, edit out: Outbox) {
       invariant @roster.idle_are(idle) and @owes_only(now, equals[at..] + unready + later)
 
       if @is_ready(id, idle) {
-        @consider(id, [], edit idle, now, edit lines, edit out)
+        @consider(id, [], edit idle, now, edit round, edit out)
       } else {
         unready.push(id)
       }
@@ -51,7 +51,7 @@ fn Dispatcher.place_waiting_views(edit self, now: Duration, edit out: Outbox) {
     for at, id in unready {
       invariant @roster.idle_are(idle) and @owes_only(now, unready[at..] + later)
 
-      @consider(id, unready[at + 1..], edit idle, now, edit lines, edit out)
+      @consider(id, unready[at + 1..], edit idle, now, edit round, edit out)
       if idle.is_empty() { return }
     }
   }

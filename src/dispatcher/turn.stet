@@ -12,7 +12,7 @@ fn Dispatcher.consider(
   later: [ViewId],
   edit idle: List<MachineId>,
   now: Duration,
-  edit lines: Lines,
+  edit round: Round,
   edit out: Outbox,
 ) {
   proved require @roster.idle_are(idle)
@@ -24,12 +24,12 @@ fn Dispatcher.consider(
     if @could_place(other) { (old self).could_place(other) }
   }
 
-  match @decide(id, later, idle, now, edit lines) {
+  match @decide(id, later, idle, now, edit round) {
     :place(offer, reason) => {
       out.record(:placed(id, offer, reason))
       @assign(id, offer.machine, edit out)
       idle.retain(machine => machine != offer.machine)
-      lines.memo = Memo {}
+      round.cache.note_placement()
     }
     :wait(holdup) => @holdups.report(id, holdup, edit out)
     :no_room => {}
@@ -43,33 +43,33 @@ fn Dispatcher.decide(
   later: [ViewId],
   idle: [MachineId],
   now: Duration,
-  edit lines: Lines,
+  edit round: Round,
 ) -> Decision {
   claim if result is :place(offer, _) { idle.has(offer.machine) }
 
   roomy = idle.filter(machine => @fits[Int(id)][Int(machine)])
   if roomy.is_empty() {
-    lines.unsorted.push(id)
+    round.deferred.push(id)
     return :no_room
   }
 
-  @line_up(id, later, now, edit lines)
+  @enlist_deferred(id, later, now, edit round)
   view = @plan.view(id)
-  costs = @costs(view, edit lines) else {
+  prospects = @prospects(view, edit round) else {
     asset = @roster.first_unreachable(view.needs) else panic("a file isn't within reach")
     return :wait(:file(asset))
   }
 
-  candidates = @allowed_machines(id, roomy, now, edit lines)
+  candidates = @allowed_machines(id, roomy, now, edit round)
   if candidates.is_empty() {
-    lines.unsorted.push(id)
+    round.deferred.push(id)
     return :wait(:last_copy(roomy[0]))
   }
 
-  match @weigh(id, candidates, costs, later, now, edit lines) {
+  match @weigh(id, candidates, prospects, later, now, edit round) {
     :place(offer, reason) => :place(offer, reason)
     :wait(awaited, passed_over) => {
-      @join(view, awaited.machine, costs[Int(awaited.machine)], now, edit lines)
+      @enlist(view, prospects[Int(awaited.machine)], now, edit round)
       :wait(:machine(awaited, passed_over))
     }
     :no_idle_machine => panic("there's a candidate")
@@ -81,15 +81,15 @@ fn Dispatcher.weigh(
   self,
   id: ViewId,
   candidates: [MachineId],
-  costs: [Cost],
+  prospects: [Prospect],
   later: [ViewId],
   now: Duration,
-  edit lines: Lines,
+  edit round: Round,
 ) -> Choice {
   claim if result is :place(offer, _) { candidates.has(offer.machine) }
   claim if result is :wait(_, _) { now < @limit_of(id) }
 
-  idle_offers = candidates.map(machine => costs[Int(machine)].offer(machine, 0s))
-  busy_offers = @busy_offers(id, costs, later, now, edit lines)
+  idle_offers = candidates.map(machine => prospects[Int(machine)].offer)
+  busy_offers = @busy_offers(id, prospects, later, now, edit round)
   placement.choose(idle_offers, busy_offers, @plan.view(id).deadline() - now)
 }
