@@ -50,6 +50,8 @@ fn Dispatcher.arrange_transfer(edit self, id: MachineId, edit out: Outbox) {
 }
 
 fn Dispatcher.send_changed_orders(edit self, edit out: Outbox) {
+  claim if (old out).is_faithful(@plan.views) { out.is_faithful(@plan.views) }
+
   for id in replace(edit @changed_orders, Set()) {
     @roster.peer(id).order.number += 1
     @send_order(id, edit out)

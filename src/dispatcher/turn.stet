@@ -86,6 +86,7 @@ fn Dispatcher.weigh(
   now: Duration,
   edit round: Round,
 ) -> Choice {
+  proved require are_by_machine(prospects)
   claim if result is :place(offer, _) { candidates.has(offer.machine) }
   claim if result is :wait(_, _) { now < @limit_of(id) }
 

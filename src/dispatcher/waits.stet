@@ -150,8 +150,14 @@ fn Dispatcher.homes(self, id: ViewId, prospects: [Prospect]) -> List<Prospect> {
   })
 }
 
+spec fn are_by_machine(prospects: [Prospect]) -> Bool {
+  every at, prospect in prospects { Int(prospect.offer.machine) == at }
+}
+
 // The view's prospect on each machine, or none if one of its files isn't within reach.
 fn Dispatcher.prospects(self, view: View, edit round: Round) -> List<Prospect>? {
+  claim if result is some(prospects) { are_by_machine(prospects) }
+
   var totals = @roster.peers.map(peer => nothing_to_copy(peer.id, 0))
   for asset in view.needs {
     :on(parts) = round.shortfall(self, asset) else return none
