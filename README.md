@@ -1,19 +1,51 @@
 # Render Jobs Follow Their Assets
 
-Simulates an architecture firm's workstations sharing its renders. For each view, a dispatcher weighs
-waiting for a machine that has the models and textures against copying them to an idle one. It
-arranges the copies between peers, and reassigns views when machines disappear from an unreliable
-network. The report gives the reason for each placement, the finish times and the bytes copied.
+This program simulates an architecture firm's workstations sharing its renders, where copying the models
+and textures can take longer than drawing. For each view, a dispatcher weighs waiting for a machine that has
+the files against copying them to an idle one. Once the view's waiting limit has passed, it's *overdue*, and
+takes any idle machine with room. The dispatcher arranges the copies between peers, and reassigns views when
+machines disappear from an unreliable network. The report gives the reason for each placement, the finish
+times and the bytes copied.
 
-    stet build
-    tmp/main examples/paulista.office
-    tmp/main examples/paulista.office --verbose --seed 2 --until 2h
+## Running it
 
-[examples/paulista.report](examples/paulista.report) is what the first run prints. It has lines such as:
+Build the program, and give it a description of an office:
 
-    0:00:00  galeria waits for jatobá: it should start there in 6m, while copying 13.5 GB to cedro would take 18m
-    0:10:18  ipê has gone silent
-    0:10:18  fachada goes to cedro: its waiting limit has passed, so it accepts copying 9.2 GB (12m16s)
+```sh
+stet build
+tmp/main - <<END
+file tower@1 size=1GB
+machine home disk=9GB link=80Mbps has=tower@1
+machine spare disk=9GB link=80Mbps
+view a needs=tower@1 takes=1m limit=1h
+view b needs=tower@1 takes=1m limit=1h
+view c needs=tower@1 takes=1m limit=1h
+END
+```
+
+It prints this report:
+
+```text
+0:00:00  a goes to home: its files are already there
+0:00:00  b waits for home: it should start there in 1m, while copying 1 GB to spare would take 1m40s
+0:00:00  c goes to spare: copying 1 GB (1m40s) is no slower than waiting for home (2m)
+0:01:00  a is done: home finished it at 0:01:00
+0:01:00  b goes to home: its files are already there
+0:02:00  b is done: home finished it at 0:02:00
+0:02:40  c is done: spare finished it at 0:02:40
+
+View  Machine  Started  Finished   Bytes copied
+a     home     0:00:00   0:01:00              0
+b     home     0:01:00   0:02:00              0
+c     spare    0:01:40   0:02:40  1,000,000,000
+
+Finished 3 of 3 views by 0:02:40.
+Copied 1,000,000,000 bytes (1 GB), and sent 1 GB to do so.
+The network lost 0 of 374 messages.
+```
+
+The `-` stands for standard input, and you can name a file instead. `tmp/main examples/paulista.office` runs
+a larger office, with lost messages and a power cut, and prints [this report](examples/paulista.report).
 
 `--verbose` adds transfers, cleared files and renders. `--seed` chooses what the network does to each
 message, and a seed always gives the same run. `--until` stops the run after that much simulated time,
@@ -22,8 +54,7 @@ message, and a seed always gives the same run. `--until` stops the run after tha
 ## Describing an office
 
 Write one thing on each line, and list files and machines before the lines that name them. Names
-have no spaces, and a word that starts with `#` begins a comment. `-` in place of the file's name reads
-standard input.
+have no spaces, and a word that starts with `#` begins a comment.
 
     file torre.3dm@8 size=6.2GB
     file concreto.tex@2 size=300MB
@@ -51,31 +82,12 @@ Sizes are in B, kB, MB, GB or TB, and speeds in kbps, Mbps or Gbps, all in power
 up to three decimal places. Percentages are whole numbers. Times run from `0s` to `365d`, as in `1h30m`,
 and delays from `1ms`. The files may add up to 1000TB. [NOTES.md](NOTES.md) has the finer rules.
 
-**A copy can take several times its estimate** if messages are slow or its source is crowded. Estimates
-go by link speeds alone, and share a source's link evenly. With `delay=1s`, a copy that's put at 2m40s
-takes 8m. Waits and moves are chosen by these estimates.
-
-**A wait is a guess.** It counts the queued views that should get the machine first: the overdue ones, and
-then those that would copy nothing there ahead of those that would copy. It can't foresee:
-
-- a view that's submitted later, or that reaches its limit and so goes first
-- that a view which it counted will go elsewhere, or that one which fits no idle machine will copy there
-- the files that a view ahead will clear, or a copy that becomes the last one or stops being so
-- an outage, a cleaning or a move that's still to come
-
-A waiting view weighs its choice again whenever something changes, but it says only once that it waits. So
-it may start on another machine than the one that it named, and at another time.
-
-**When most messages are lost, views can clear each other's copies endlessly.** Sources then seem gone
-every few minutes, which frees a machine for another view. With `loss=75%`, two overdue views with long
-copies, and room for only one, may still be unfinished when `--until` stops the run.
-
 ## Moves
 
 With a `moves` line, a view that's still copying moves to an idle machine if its copy there should be
 shorter, by `saving` or more, than the rest of its copy where it is. Queued views choose their machines
-first. A view stays while its machine has the last copy within reach of one of its files, though an original
-there doesn't hold it back. The report gives each move a line, and adds one to the totals:
+first, and the [rule on last copies](NOTES.md#last-copies) can keep a view where it is. The report gives each
+move one line, in place of "is taken off" and "goes to", and adds one to the totals:
 
     0:05:01  roof moves from spare to ipe: its files are already there, while copying 1.13 GB more to spare would take 15m1s
     Made 1 move, which left 375 MB behind.
@@ -97,18 +109,52 @@ The size counts the cleared bytes that had arrived, and `--verbose` names each f
 knows the times of cleanings. From each one, it counts on none of that machine's copies until it hears a
 status that was sent afterwards.
 
+## Limits
+
+**Views can clear each other's copies endlessly when many messages are lost.** Sources then keep seeming to be
+gone, which frees a machine for another view. `loss=45%` is enough: two overdue views whose copies take
+hours, with room for only one, may both be unfinished when `--until` stops the run.
+
+**An overdue view can strand another by clearing a file's last copy, and so can a cleaning.** If the original
+is gone for good, a view that still needs that file never finishes. The report says so only at its end.
+
+**A view can be held back for the sake of one that can never run.** It may wait until its limit beside an idle
+machine, to keep a last copy whose only other user fits on no disk.
+
+**A copy can take several times its estimate** if messages are slow or lost, or its source is crowded.
+Estimates go by link speeds alone, and share a source's link evenly among its copies. With `delay=1s`, a copy
+that's put at 2m40s takes 8m. Waits and moves are chosen by these estimates.
+
+**A wait is a guess.** It counts the queued views that should get the machine first, but it can't foresee:
+
+- a view that's submitted later, or that reaches its limit and so goes first
+- that a view which it counted will go elsewhere, or that one which fits no idle machine will copy there
+- the files that a view ahead will clear, or a copy that becomes the last one or stops being so
+- an outage, a cleaning or a move that's still to come
+
+A waiting view weighs its choice again whenever something changes, but it says only once that it waits. So
+it may start on another machine than the one that it named, and at another time.
+
+**Many machines that copy many files at once send far more than they store.** Each time that a machine
+changes source, it asks again for the piece that it's waiting for, so a piece can be sent many times. Twenty
+machines that each need the same 1,000 files of 10MB at once send 850 GB to store 190 GB, with no message lost.
+
+**Views with thousands of files are slow to simulate.** That office takes about 30 seconds, and the time
+grows with the square of the files in a view.
+
 ## How it works
 
 The dispatcher (src/dispatcher.stet) and each workstation (src/workstation.stet) share a clock, and
 otherwise only messages (src/protocol.stet). A workstation sends its status every two seconds, and
 the dispatcher repeats its order until a status shows that it arrived. Workstations fetch files from
-each other piece by piece, and ask again for what's lost. src/lines.stet estimates each wait,
-src/placement.stet chooses between waiting and copying, and src/simulation.stet runs the nodes on
-src/network.stet.
+each other piece by piece, and ask again for what's lost. Each of the dispatcher's jobs has a file in
+src/dispatcher/, src/placement.stet chooses between waiting and copying, and src/simulation.stet runs the
+nodes on src/network.stet.
 
 ## What's proved
 
-The proofs start from the office once its file has been read, and stop before anything is printed.
+`stet prove` checks the proofs. They start from the office once its file has been read, and stop before
+anything is printed.
 
 On each workstation:
 
@@ -162,10 +208,11 @@ arrive is counted as lost, though for pieces of files that's only tested.
 - The reasons for waiting and for taking a view off a machine, and that a wait is said only once.
 - That every view finishes if its files and a machine with room are left, despite lost messages, outages
   and cleanings, and that the run doesn't end while one still could. Heavy loss can defeat this, as the
-  warning above says, and with copies that take hours, `loss=45%` is enough.
+  [limits](#limits) say.
 - Reading the office's file, the network's speeds, and the report's words, times and bytes.
 
-Beside examples, the tests run random offices past an auditor (src/audit.tests) that calls none of the
+`stet test --scripts` runs the tests. The examples are in src/reports/ and src/small_offices.tests, and
+src/random_runs.tests runs random offices past an auditor (src/audit.tests) that calls none of the
 nodes' code. It follows every message and disk, works out each estimate, reason, move and cleaning
 again, and compares the printed table with its own account. The bytes "sent" are only held between
 bounds there. In the lossiest offices with moves or cleanings, it mends the network after 12 hours. Other
@@ -173,9 +220,7 @@ random offices hold few surprises, and there each view has to start within secon
 
 A script runs an office of 50 machines and 2,000 views, plain, with moves and with cleanings too, which
 takes a few seconds each time, and one with the largest files and speeds. Another runs 150 views of 200
-files beside unused slow machines, which takes a few seconds too. A run's time grows with the square of
-the files in a view: 20 views that each need 1,000 files take 2 seconds, and with 4,000 files they take
-about 50. It's far longer if many machines copy that many files at once.
+files beside unused slow machines, which takes a few seconds too.
 
 ## What's checked at run time
 
