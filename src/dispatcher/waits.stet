@@ -5,8 +5,8 @@
 // 3. A view whose turn is still to come counts where it would start soonest without copying
 //    (`count_later_views`).
 //
-// A call such as `round.homes(self, …)` gives the same answer as the function of that name here, or
-// in the roster. cache.stet only saves working it out again.
+// A call such as `round.homes(self, …)` gives the same answer as the dispatcher's or the roster's
+// function of that name. cache.stet only saves working it out again.
 part of dispatcher
 
 // What one round of choosing knows of the views that have had their turn and are still queued.
